@@ -7,6 +7,10 @@ Name is Ordered
 
 pub const xml_namespace = "http://www.w3.org/XML/1998/namespace"
 pub const xmlns_namespace = "http://www.w3.org/2000/xmlns/"
+pub const rdf_namespace = "http://www.w3.org/1999/02/22-rdf-syntax-ns#"
+pub const meta_namespace = "adobe:ns:meta/"
+
+pub fn Name.is_rdf(self, local: Str) -> Bool { @namespace == rdf_namespace and @local == local }
 
 // These are NameStartChar and NameChar from XML 1.0, without the colon.
 pub fn is_start_char(char: Char) -> Bool {

@@ -1,0 +1,11 @@
+// What a sidecar says, with no trace of how it was spelled (ISO 16684-1, section 6).
+import ./names { Name }
+
+// `about` names the photograph, and is usually empty.
+pub data Packet { about: Text, properties: List<Property> }
+
+pub data Property { name: Name, node: Node }
+
+pub data Node { value: Value }
+
+pub type Value = text(Text) | uri(Text)

@@ -1,0 +1,125 @@
+// Reads the RDF in a sidecar's XML as XMP's data model (ISO 16684-1, section 7 and annex C).
+// Every element, attribute and piece of text is either used or refused.
+import ./elements { Attribute, Element }
+import ./model { Node, Packet, Property }
+import ./names { Name, meta_namespace, rdf_namespace, xml_namespace }
+import ./source { Problem, problem }
+
+pub fn parse(text: Str) -> Packet {
+  root = elements.parse(text, 4)
+  if not is_wrapper(root.name) { return read_packet(root) }
+
+  // The name of the toolkit that wrote the file says nothing about the photograph.
+  for attribute in root.attributes {
+    if not is_toolkit(attribute.name) { fail misplaced(attribute, root) }
+  }
+
+  read_packet(only_child(root))
+}
+
+fn is_wrapper(name: Name) -> Bool {
+  name.namespace == meta_namespace and name.local is "xmpmeta" | "xapmeta"
+}
+
+fn is_toolkit(name: Name) -> Bool {
+  name.namespace == meta_namespace and name.local is "xmptk" | "xaptk"
+}
+
+fn read_packet(rdf: Element) -> Packet {
+  if not rdf.name.is_rdf("RDF") { fail unexpected(rdf, "rdf:RDF") }
+  refuse_attributes(rdf)
+  refuse_text(rdf)
+  var about = "", fields = Fields {}
+  for description in rdf.children {
+    if not description.name.is_rdf("Description") {
+      fail unexpected(description, "rdf:Description")
+    }
+
+    for attribute in description.attributes {
+      if not is_about(attribute.name) {
+        fields.add_attribute(attribute)
+      } else if about.is_empty() {
+        about = attribute.value
+      } else if not attribute.value.is_empty() and attribute.value != about {
+        fail problem(attribute.offset, "{attribute.written} differs from an earlier one")
+      }
+    }
+
+    fields.add_children(description)
+  }
+
+  Packet { about, properties: fields.properties }
+}
+
+// Early editors wrote `about` with no namespace.
+fn is_about(name: Name) -> Bool {
+  name.local == "about" and name.namespace is "" | names.rdf_namespace
+}
+
+// Reads the value of a property element.
+fn read_node(element: Element) -> Node {
+  if element.children.first() is some(child) { fail unexpected(child, "text") }
+  var uri: Text? = none
+  for attribute in element.attributes {
+    if not attribute.name.is_rdf("resource") { fail misplaced(attribute, element) }
+    refuse_text(element)
+    uri = attribute.value
+  }
+
+  Node { value: if uri is some(target) { :uri(target) } else { :text(element.text) } }
+}
+
+// Collects properties, whether they were attributes or elements.
+type Fields { properties: List<Property> = [], names: Set<Name> = Set() }
+
+fn Fields.add_attribute(edit self, attribute: Attribute) {
+  @take_name(attribute.name, attribute.written, attribute.offset)
+  @properties.push(Property { name: attribute.name, node: Node { value: :text(attribute.value) } })
+}
+
+fn Fields.add_children(edit self, parent: Element) {
+  refuse_text(parent)
+  for child in parent.children {
+    @take_name(child.name, child.written, child.offset)
+    @properties.push(Property { name: child.name, node: read_node(child) })
+  }
+}
+
+fn Fields.take_name(edit self, name: Name, written: Str, offset: Size) {
+  if name.namespace.is_empty() { fail problem(offset, "{written} has no namespace") }
+  if name.namespace is names.rdf_namespace | names.xml_namespace {
+    fail problem(offset, "XMP can't represent {written} here")
+  }
+
+  if @names.has(name) { fail problem(offset, "{written} is given twice") }
+  _ = @names.add(name)
+}
+
+fn only_child(parent: Element) -> read Element {
+  refuse_text(parent)
+  if parent.children.get(1) is some(extra) {
+    fail problem(extra.offset, "<{parent.written}> can only hold one element")
+  }
+
+  parent.children.first() else fail problem(parent.offset, "<{parent.written}> is empty")
+}
+
+fn refuse_text(element: Element) {
+  if element.text_offset is some(offset) {
+    fail problem(offset, "this <{element.written}> can't hold text")
+  }
+}
+
+fn refuse_attributes(element: Element) {
+  if element.attributes.first() is some(attribute) { fail misplaced(attribute, element) }
+}
+
+fn misplaced(attribute: Attribute, element: Element) -> Problem {
+  problem(attribute.offset, "XMP can't represent {attribute.written} on this <{element.written}>")
+}
+
+fn unexpected(element: Element, wanted: Str) -> Problem {
+  namespace = element.name.namespace
+  place = if namespace.is_empty() { "no namespace" } else { "the namespace {namespace}" }
+  problem(element.offset, "expected {wanted}, but found <{element.written}> in {place}")
+}

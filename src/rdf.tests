@@ -1,0 +1,73 @@
+import ./model { Value }
+import ./samples { rdf_of, sidecar_of }
+
+fn property(local: Str, take value: Value) -> Property {
+  Property { name: Name { namespace: "urn:e", local }, node: Node { value } }
+}
+
+fn properties_of(xml: Str) -> List<Property> { parse(sidecar_of(xml)).properties }
+
+fn refusal(text: Str) -> Text {
+  _ = parse(text) catch e {
+    place = e.locate(text)
+    return "{place.line}:{place.column}: {place.message}"
+  }
+
+  "accepted"
+}
+
+fn refusal_of(properties: Str) -> Text { refusal(sidecar_of(properties)) }
+
+test "a simple value is the same as an attribute or an element, under any prefix" {
+  description = each(
+    "<rdf:Description e:a=' x '/>",
+    "<rdf:Description rdf:about=''><e:a> x </e:a></rdf:Description>",
+    "<rdf:Description/><rdf:Description about='' xmlns:z='urn:e' z:a=' x '/>",
+    "<rdf:Description><a xmlns='urn:e'> <![CDATA[x]]>&#32;</a></rdf:Description>",
+  )
+  expect parse(rdf_of(description))
+    == Packet { about: "", properties: [property("a", :text(" x "))] }
+}
+
+expect properties_of("<e:a/><e:b> </e:b><e:c rdf:resource='u'/>")
+  == [property("a", :text("")), property("b", :text(" ")), property("c", :uri("u"))]
+
+test "the wrappers and the toolkit's name are left out" {
+  bare = sidecar_of("<e:a>x</e:a>")
+  wrapped = each(
+    "<?xpacket begin=''?><x:xmpmeta xmlns:x='adobe:ns:meta/' x:xmptk='7'>{bare}</x:xmpmeta>",
+    "<y:xapmeta xmlns:y='adobe:ns:meta/' y:xaptk='2'>{bare}</y:xapmeta>  <?xpacket end='w'?>",
+  )
+  expect parse(wrapped) == parse(bare)
+}
+
+test "all descriptions are about one photograph" {
+  about = "<rdf:Description rdf:about='u'/>"
+  blank = "<rdf:Description rdf:about=''/>"
+  expect parse(rdf_of("{blank}{about}{blank}{about}")).about == "u"
+  expect refusal(rdf_of("{about}\n<rdf:Description rdf:about='v'/>"))
+    == "3:18: rdf:about differs from an earlier one"
+}
+
+test "what isn't an XMP packet is refused" {
+  expect refusal("<html/>") == "1:1: expected rdf:RDF, but found <html> in no namespace"
+  expect refusal("<xmpmeta xmlns='adobe:ns:meta/'/>") == "1:1: <xmpmeta> is empty"
+  expect refusal("<xmpmeta xmlns='adobe:ns:meta/' a=''/>")
+    == "1:33: XMP can't represent a on this <xmpmeta>"
+  expect refusal("<xmpmeta xmlns='adobe:ns:meta/'>{rdf_of("")}\n{rdf_of("")}</xmpmeta>")
+    == "3:1: <xmpmeta> can only hold one element"
+  expect refusal(rdf_of("<e:Photo/>"))
+    == "2:1: expected rdf:Description, but found <e:Photo> in the namespace urn:e"
+  expect refusal(rdf_of(" stray")) == "2:2: this <rdf:RDF> can't hold text"
+}
+
+test "a property that XMP can't hold is refused" {
+  expect refusal(rdf_of("<rdf:Description e:a=''/>\n<rdf:Description e:a=''/>"))
+    == "3:18: e:a is given twice"
+  expect refusal(rdf_of("<rdf:Description xml:lang='en'/>"))
+    == "2:18: XMP can't represent xml:lang here"
+  expect refusal_of("<a/>") == "3:1: a has no namespace"
+  expect refusal_of("<rdf:li/>") == "3:1: XMP can't represent rdf:li here"
+  expect refusal_of("<e:a rdf:resource='u'>x</e:a>") == "3:23: this <e:a> can't hold text"
+  expect refusal_of("x") == "3:1: this <rdf:Description> can't hold text"
+}
