@@ -2,6 +2,7 @@
 import cli
 import io
 import system
+import ./normalize { normalize }
 import ./source
 
 // Rewrites an XMP sidecar in one canonical form. With no FILE, or with -, it reads standard input.
@@ -32,7 +33,7 @@ fn report(exit_code: u8, message: Str) -> u8 {
 fn main() -> u8 {
   options = cli.read<Options>("xmpnorm") catch e { return cli.report(e) }
   input = read_input(options.file) catch e { return report(exit_unreadable, "{e}") }
-  output = source.decode(input) catch refusal {
+  output = normalize(input) catch refusal {
     return report(exit_refused, describe(refusal, options.file))
   }
 

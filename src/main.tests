@@ -1,8 +1,9 @@
 // These tests run the real main on a simulated machine.
 import server/scenarios { CommandResult, run_command, start_command }
+import ./samples { sidecar_of }
 
-const sidecar = "a\r\nb"
-const canonical = "a\nb"
+const sidecar: Text = sidecar_of("<e:b>2</e:b><e:a>1</e:a>")
+const canonical: Text = normalize(sidecar)
 
 fn with_tool(scene: fn()) {
   files = [("in.xmp", sidecar), ("bad.xmp", "\n  \u{1}")]

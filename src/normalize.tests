@@ -1,0 +1,48 @@
+import ./samples { rdf_of, sidecar_of }
+
+// Returns the lines that hold the canonical form's properties, without their common indentation.
+fn body_of(properties: Str) -> Text {
+  output = normalize(sidecar_of(properties))
+  expect normalize(output) == output
+  lines = output.lines()
+  start = lines.find_where(line => line.starts_with("      <")) else return ""
+  lines[start..lines.size - 3].map(line => line.trim_prefix("      ")).join("\n")
+}
+
+test "the canonical layout" {
+  input = rdf_of("""
+    <rdf:Description e:b='2' e:a='' xmlns:unused='urn:unused'/>
+    <rdf:Description rdf:about='uuid:1' xmlns:xap='http://ns.adobe.com/xap/1.0/'>
+      <xap:BaseURL rdf:resource='https://example.org/?a&amp;b'/>
+    </rdf:Description>
+    """)
+  expect normalize(input) == """
+    <?xml version="1.0" encoding="UTF-8"?>
+    <x:xmpmeta xmlns:x="adobe:ns:meta/">
+      <rdf:RDF xmlns:rdf="http://www.w3.org/1999/02/22-rdf-syntax-ns#">
+        <rdf:Description rdf:about="uuid:1"
+            xmlns:xmp="http://ns.adobe.com/xap/1.0/"
+            xmlns:ns1="urn:e">
+          <xmp:BaseURL rdf:resource="https://example.org/?a&amp;b"/>
+          <ns1:a/>
+          <ns1:b>2</ns1:b>
+        </rdf:Description>
+      </rdf:RDF>
+    </x:xmpmeta>
+
+    """
+}
+
+expect normalize(rdf_of("")) == normalize(sidecar_of(""))
+
+test "characters that a reader would change are escaped" {
+  expect body_of("<e:a> &lt;&amp;]]&gt;\"'\t\r\n&#13;&#233; </e:a>")
+    == "<ns1:a> &lt;&amp;]]&gt;\"'\t\n&#xD;é </ns1:a>"
+  expect body_of("<e:a rdf:resource='\"&#9;&#10;&#13;'/>")
+    == `<ns1:a rdf:resource="&quot;&#x9;&#xA;&#xD;"/>`
+}
+
+test "a familiar prefix on another namespace doesn't make it familiar" {
+  expect body_of("<dc:title xmlns:dc='urn:other'>t</dc:title>") == "<ns1:title>t</ns1:title>"
+  expect body_of("<m:a xmlns:m='adobe:ns:meta/'>t</m:a>") == "<x:a>t</x:a>"
+}

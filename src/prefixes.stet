@@ -1,0 +1,72 @@
+// Chooses each namespace's prefix from its URI, so that the input's prefixes leave no trace.
+import ./names { Name }
+
+// These are declared by the wrapper elements, or by XML itself.
+const built_in: Map<Text, Text> = Map.of_pairs([
+  (names.rdf_namespace, "rdf"),
+  (names.xml_namespace, "xml"),
+  (names.meta_namespace, "x"),
+])
+
+// Careful: a change here changes the canonical form of files that use the namespace.
+const customary: Map<Text, Text> = Map.of_pairs([
+  ("http://cipa.jp/exif/1.0/", "exifEX"),
+  ("http://creativecommons.org/ns#", "cc"),
+  ("http://iptc.org/std/Iptc4xmpCore/1.0/xmlns/", "Iptc4xmpCore"),
+  ("http://iptc.org/std/Iptc4xmpExt/2008-02-29/", "Iptc4xmpExt"),
+  ("http://ns.adobe.com/camera-raw-settings/1.0/", "crs"),
+  ("http://ns.adobe.com/exif/1.0/", "exif"),
+  ("http://ns.adobe.com/exif/1.0/aux/", "aux"),
+  ("http://ns.adobe.com/lightroom/1.0/", "lr"),
+  ("http://ns.adobe.com/pdf/1.3/", "pdf"),
+  ("http://ns.adobe.com/photoshop/1.0/", "photoshop"),
+  ("http://ns.adobe.com/tiff/1.0/", "tiff"),
+  ("http://ns.adobe.com/xap/1.0/", "xmp"),
+  ("http://ns.adobe.com/xap/1.0/g/img/", "xmpGImg"),
+  ("http://ns.adobe.com/xap/1.0/mm/", "xmpMM"),
+  ("http://ns.adobe.com/xap/1.0/rights/", "xmpRights"),
+  ("http://ns.adobe.com/xap/1.0/sType/Dimensions#", "stDim"),
+  ("http://ns.adobe.com/xap/1.0/sType/ResourceEvent#", "stEvt"),
+  ("http://ns.adobe.com/xap/1.0/sType/ResourceRef#", "stRef"),
+  ("http://ns.adobe.com/xmp/1.0/DynamicMedia/", "xmpDM"),
+  ("http://ns.adobe.com/xmp/Identifier/qual/1.0/", "xmpidq"),
+  ("http://ns.adobe.com/xmp/sType/Area#", "stArea"),
+  ("http://ns.useplus.org/ldf/xmp/1.0/", "plus"),
+  ("http://purl.org/dc/elements/1.1/", "dc"),
+  ("http://purl.org/dc/terms/", "dcterms"),
+  ("http://www.metadataworkinggroup.com/schemas/regions/", "mwg-rs"),
+])
+
+// `declared` maps each namespace that needs a declaration to its prefix, in the order of the URIs.
+pub type Prefixes { pub readonly declared: Map<Text, Text> }
+
+// A namespace with no customary prefix gets the next of ns1, ns2 and so on.
+pub fn Prefixes.new(namespaces: Set<Text>) -> Prefixes {
+  var declared = Map<Text, Text>(), unfamiliar = 0
+  for namespace in namespaces.keys().sorted() {
+    if built_in.has(namespace) { continue }
+    if customary.get(namespace) is some(prefix) {
+      declared[namespace] = prefix
+    } else {
+      unfamiliar += 1
+      declared[namespace] = "ns{unfamiliar}"
+    }
+  }
+
+  Prefixes { declared }
+}
+
+pub fn Prefixes.spell(self, name: Name) -> Text {
+  prefix = @declared.get(name.namespace) else built_in.get(name.namespace)
+  "{prefix else panic("every namespace in the packet has a prefix")}:{name.local}"
+}
+
+test "no two namespaces share a prefix" {
+  all = built_in.values() + customary.values()
+  expect Set.of(all).size == all.size and not all.any(prefix => prefix.starts_with("ns"))
+}
+
+test "unfamiliar namespaces are numbered in the order of their URIs" {
+  used: List<Text> = ["urn:b", names.rdf_namespace, "http://purl.org/dc/terms/", "a:"]
+  expect Prefixes.new(Set.of(used)).declared.values() == ["ns1", "dcterms", "ns2"]
+}
