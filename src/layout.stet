@@ -28,8 +28,20 @@ pub fn write(packet: Packet) -> Text {
 }
 
 fn collect_namespaces(properties: [Property], edit namespaces: Set<Text>) {
-  for property in properties { _ = namespaces.add(property.name.namespace) }
+  for property in properties {
+    _ = namespaces.add(property.name.namespace)
+    collect_inner_namespaces(property.node, edit namespaces)
+  }
 }
+
+fn collect_inner_namespaces(node: Node, edit namespaces: Set<Text>) {
+  match node.value {
+    :text(_) | :uri(_) => {}
+    :structure(fields) => collect_namespaces(fields, edit namespaces)
+  }
+}
+
+const holds_fields = ` rdf:parseType="Resource"`
 
 type Writer { prefixes: Prefixes, output: Text = "", depth: Int = 0 }
 
@@ -42,6 +54,8 @@ fn Writer.node(edit self, tag: Str, node: Node) {
     :text("") => @line("<{tag}/>")
     :text(text) => @line("<{tag}>{escape_text(text)}</{tag}>")
     :uri(uri) => @line("<{tag}{attribute("rdf:resource", uri)}/>")
+    :structure([]) => @line("<{tag}{holds_fields}/>")
+    :structure(fields) => @element(tag, holds_fields, (edit inner) => inner.properties(fields))
   }
 }
 

@@ -8,4 +8,4 @@ pub data Property { name: Name, node: Node }
 
 pub data Node { value: Value }
 
-pub type Value = text(Text) | uri(Text)
+pub type Value = text(Text) | uri(Text) | structure(List<Property>)

@@ -46,3 +46,40 @@ test "a familiar prefix on another namespace doesn't make it familiar" {
   expect body_of("<dc:title xmlns:dc='urn:other'>t</dc:title>") == "<ns1:title>t</ns1:title>"
   expect body_of("<m:a xmlns:m='adobe:ns:meta/'>t</m:a>") == "<x:a>t</x:a>"
 }
+
+test "every spelling of a structure comes out the same" {
+  structure = each(
+    "<e:s e:b='2' e:a='1'/>",
+    "<e:s e:b='2' e:a='1'>\n</e:s>",
+    "<e:s rdf:parseType='Resource'><e:b>2</e:b> <e:a>1</e:a></e:s>",
+    "<e:s> <rdf:Description e:b='2'><e:a>1</e:a></rdf:Description> </e:s>",
+  )
+  expect body_of(structure) == """
+    <ns1:s rdf:parseType="Resource">
+      <ns1:a>1</ns1:a>
+      <ns1:b>2</ns1:b>
+    </ns1:s>
+    """
+}
+
+test "an empty structure isn't an empty text" {
+  expect body_of(each("<e:s rdf:parseType='Resource'> </e:s>", "<e:s><rdf:Description/></e:s>"))
+    == `<ns1:s rdf:parseType="Resource"/>`
+}
+
+test "a namespace that only a field uses is declared" {
+  expect body_of("<e:s xmlns:a='urn:a' a:f='1'/>")
+    == "<ns2:s rdf:parseType=\"Resource\">\n  <ns1:f>1</ns1:f>\n</ns2:s>"
+}
+
+test "the limit on nesting is the same for every spelling" {
+  (open, close) = each(
+    ("<e:s rdf:parseType='Resource'>", "</e:s>"),
+    ("<e:s><rdf:Description>", "</rdf:Description></e:s>"),
+  )
+  innermost = each("<e:s e:a='1'/>", "<e:s><rdf:Description><e:a>1</e:a></rdf:Description></e:s>")
+  expect body_of(open.repeat(254) + innermost + close.repeat(254)).contains("<ns1:a>1</ns1:a>")
+  expect normalize(
+    sidecar_of(open.repeat(255) + innermost + close.repeat(255))
+  ) fails source.Refusal { line: 3, message: "values are nested more than 256 deep", .. }
+}

@@ -5,8 +5,16 @@ import ./model { Node, Packet, Property }
 import ./names { Name, meta_namespace, rdf_namespace, xml_namespace }
 import ./source { Problem, problem }
 
+// How deeply values may nest, since each level takes stack. It counts values and not elements, so
+// that every spelling of a sidecar that's accepted, including the canonical one, is accepted too.
+pub const max_nesting = 256
+
+// Three elements wrap the properties, and the longest spelling of a value takes two more. One
+// level is spare, so that a value that is just too deep gets the message about values.
+const max_element_levels = 3 + 2 * max_nesting + 1
+
 pub fn parse(text: Str) -> Packet {
-  root = elements.parse(text, 4)
+  root = elements.parse(text, max_element_levels)
   if not is_wrapper(root.name) { return read_packet(root) }
 
   // The name of the toolkit that wrote the file says nothing about the photograph.
@@ -29,7 +37,7 @@ fn read_packet(rdf: Element) -> Packet {
   if not rdf.name.is_rdf("RDF") { fail unexpected(rdf, "rdf:RDF") }
   refuse_attributes(rdf)
   refuse_text(rdf)
-  var about = "", fields = Fields {}
+  var about = "", fields = Fields { depth: 1 }
   for description in rdf.children {
     if not description.name.is_rdf("Description") {
       fail unexpected(description, "rdf:Description")
@@ -56,21 +64,65 @@ fn is_about(name: Name) -> Bool {
   name.local == "about" and name.namespace is "" | names.rdf_namespace
 }
 
-// Reads the value of a property element.
-fn read_node(element: Element) -> Node {
-  if element.children.first() is some(child) { fail unexpected(child, "text") }
-  var uri: Text? = none
+// Reads the value of a property element. A packet's own properties have a depth of 1.
+fn read_node(element: Element, depth: Int) -> Node {
+  var fields = Fields { depth: depth + 1 }, form = Form.plain
   for attribute in element.attributes {
-    if not attribute.name.is_rdf("resource") { fail misplaced(attribute, element) }
-    refuse_text(element)
-    uri = attribute.value
+    if attribute.name.is_rdf("parseType") {
+      if attribute.value != "Resource" {
+        fail problem(
+          attribute.offset,
+          "XMP can't represent {attribute.written}=\"{attribute.value}\"",
+        )
+      }
+
+      if form is not :plain { fail misplaced(attribute, element) }
+      form = :field_elements
+    } else if form is :field_elements | :uri(_) or not element.children.is_empty() {
+      fail misplaced(attribute, element)
+    } else if attribute.name.is_rdf("resource") {
+      if form is not :plain { fail misplaced(attribute, element) }
+      form = :uri(attribute.value)
+    } else {
+      fields.add_attribute(attribute)
+      form = :field_attributes
+    }
   }
 
-  Node { value: if uri is some(target) { :uri(target) } else { :text(element.text) } }
+  match form {
+    :plain if element.children.is_empty() => Node { value: :text(element.text) }
+    :plain => read_nested(only_child(element), depth)
+    :field_elements => {
+      fields.add_children(element)
+      fields.into_node()
+    }
+    :field_attributes => {
+      refuse_text(element)
+      fields.into_node()
+    }
+    :uri(uri) => {
+      refuse_text(element)
+      Node { value: :uri(uri) }
+    }
+  }
 }
 
-// Collects properties, whether they were attributes or elements.
-type Fields { properties: List<Property> = [], names: Set<Name> = Set() }
+// What a property element's attributes say about where its value is.
+type Form = plain | field_elements | field_attributes | uri(Text)
+
+// Reads the one element inside a property element.
+fn read_nested(element: Element, depth: Int) -> Node {
+  if not element.name.is_rdf("Description") { fail unexpected(element, "rdf:Description") }
+  var fields = Fields { depth: depth + 1 }
+  for attribute in element.attributes { fields.add_attribute(attribute) }
+  fields.add_children(element)
+  fields.into_node()
+}
+
+// Collects the properties at one depth, whether they were attributes or elements.
+type Fields { depth: Int, properties: List<Property> = [], names: Set<Name> = Set() }
+
+fn Fields.into_node(take self) -> Node { Node { value: :structure(take @properties) } }
 
 fn Fields.add_attribute(edit self, attribute: Attribute) {
   @take_name(attribute.name, attribute.written, attribute.offset)
@@ -81,7 +133,7 @@ fn Fields.add_children(edit self, parent: Element) {
   refuse_text(parent)
   for child in parent.children {
     @take_name(child.name, child.written, child.offset)
-    @properties.push(Property { name: child.name, node: read_node(child) })
+    @properties.push(Property { name: child.name, node: read_node(child, @depth) })
   }
 }
 
@@ -92,7 +144,14 @@ fn Fields.take_name(edit self, name: Name, written: Str, offset: Size) {
   }
 
   if @names.has(name) { fail problem(offset, "{written} is given twice") }
+  check_depth(@depth, offset)
   _ = @names.add(name)
+}
+
+fn check_depth(depth: Int, offset: Size) {
+  if depth > max_nesting {
+    fail problem(offset, "values are nested more than {max_nesting} deep")
+  }
 }
 
 fn only_child(parent: Element) -> read Element {

@@ -71,3 +71,29 @@ test "a property that XMP can't hold is refused" {
   expect refusal_of("<e:a rdf:resource='u'>x</e:a>") == "3:23: this <e:a> can't hold text"
   expect refusal_of("x") == "3:1: this <rdf:Description> can't hold text"
 }
+
+test "RDF that XMP leaves out is refused" {
+  expect refusal_of("<e:a rdf:parseType='Literal'><b/></e:a>")
+    == "3:6: XMP can't represent rdf:parseType=\"Literal\""
+  expect refusal_of("<e:a rdf:parseType='Collection'/>")
+    == "3:6: XMP can't represent rdf:parseType=\"Collection\""
+  for name in ["rdf:ID", "rdf:nodeID", "rdf:datatype", "rdf:about", "xml:base", "xml:space"] {
+    expect refusal_of("<e:a {name}='x'>1</e:a>") == "3:6: XMP can't represent {name} here"
+    expect refusal_of("<e:a><rdf:Description {name}='x'/></e:a>")
+      == "3:23: XMP can't represent {name} here"
+  }
+}
+
+test "two spellings can't be mixed in one element" {
+  expect refusal_of("<e:a e:b='1'>x</e:a>") == "3:14: this <e:a> can't hold text"
+  expect refusal_of("<e:a>x<rdf:Description/></e:a>") == "3:6: this <e:a> can't hold text"
+  expect refusal_of("<e:a rdf:parseType='Resource'>x</e:a>") == "3:31: this <e:a> can't hold text"
+  expect refusal_of("<e:a e:b='1'><rdf:Description/></e:a>")
+    == "3:6: XMP can't represent e:b on this <e:a>"
+  expect refusal_of("<e:a rdf:parseType='Resource' e:b='1'/>")
+    == "3:31: XMP can't represent e:b on this <e:a>"
+  expect refusal_of("<e:a><rdf:Description/><rdf:Description/></e:a>")
+    == "3:24: <e:a> can only hold one element"
+  expect refusal_of("<e:a><rdf:Description e:b='1'><e:b>1</e:b></rdf:Description></e:a>")
+    == "3:31: e:b is given twice"
+}
