@@ -1,5 +1,5 @@
 // Writes a packet in the canonical layout, in the order that it's given.
-import ./model { Node, Packet, Property }
+import ./model { ArrayKind, Node, Packet, Property }
 import ./names { meta_namespace, rdf_namespace }
 import ./prefixes { Prefixes }
 
@@ -38,6 +38,7 @@ fn collect_inner_namespaces(node: Node, edit namespaces: Set<Text>) {
   match node.value {
     :text(_) | :uri(_) => {}
     :structure(fields) => collect_namespaces(fields, edit namespaces)
+    :array(_, items) => for item in items { collect_inner_namespaces(item, edit namespaces) }
   }
 }
 
@@ -56,7 +57,14 @@ fn Writer.node(edit self, tag: Str, node: Node) {
     :uri(uri) => @line("<{tag}{attribute("rdf:resource", uri)}/>")
     :structure([]) => @line("<{tag}{holds_fields}/>")
     :structure(fields) => @element(tag, holds_fields, (edit inner) => inner.properties(fields))
+    :array(kind, items) => @element(tag, "", (edit inner) => inner.array(kind, items))
   }
+}
+
+fn Writer.array(edit self, kind: ArrayKind, items: [Node]) {
+  tag = "rdf:{kind.element}"
+  if items.is_empty() { return @line("<{tag}/>") }
+  @element(tag, "", (edit inner) => for item in items { inner.node("rdf:li", item) })
 }
 
 fn Writer.element(edit self, tag: Str, attributes: Str, write_content: fn(edit Writer)) {

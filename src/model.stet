@@ -8,4 +8,11 @@ pub data Property { name: Name, node: Node }
 
 pub data Node { value: Value }
 
-pub type Value = text(Text) | uri(Text) | structure(List<Property>)
+pub type Value = text(Text) | uri(Text) | structure(List<Property>) | array(ArrayKind, List<Node>)
+
+// `element` is the name of the RDF element that holds the items.
+pub table ArrayKind | element: Str {
+  unordered         | "Bag"
+  ordered           | "Seq"
+  alternative       | "Alt"
+}

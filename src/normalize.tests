@@ -83,3 +83,61 @@ test "the limit on nesting is the same for every spelling" {
     sidecar_of(open.repeat(255) + innermost + close.repeat(255))
   ) fails source.Refusal { line: 3, message: "values are nested more than 256 deep", .. }
 }
+
+fn array_of(kind: Str, items: [Str]) -> Text {
+  "<e:a><rdf:{kind}>{items.join("")}</rdf:{kind}></e:a>"
+}
+
+const unsorted: [Str] = ["<rdf:li>b</rdf:li>", "<rdf:li>a</rdf:li>", "<rdf:li>b</rdf:li>"]
+
+test "ordered and alternative arrays keep their order" {
+  kind = each("Seq", "Alt")
+  expect body_of(array_of(kind, unsorted)) == """
+    <ns1:a>
+      <rdf:{kind}>
+        <rdf:li>b</rdf:li>
+        <rdf:li>a</rdf:li>
+        <rdf:li>b</rdf:li>
+      </rdf:{kind}>
+    </ns1:a>
+    """
+}
+
+test "an unordered array is sorted, and keeps its repeats" {
+  expect body_of(array_of("Bag", unsorted)) == """
+    <ns1:a>
+      <rdf:Bag>
+        <rdf:li>a</rdf:li>
+        <rdf:li>b</rdf:li>
+        <rdf:li>b</rdf:li>
+      </rdf:Bag>
+    </ns1:a>
+    """
+}
+
+expect body_of(array_of("Seq", [])) == "<ns1:a>\n  <rdf:Seq/>\n</ns1:a>"
+
+const lookalikes: [Str] = [
+  "<rdf:li/>",
+  "<rdf:li>a</rdf:li>",
+  "<rdf:li rdf:resource='a'/>",
+  "<rdf:li rdf:parseType='Resource'/>",
+  "<rdf:li e:a='1'/>",
+  "<rdf:li e:a='2'/>",
+  "<rdf:li e:b='1'/>",
+  "<rdf:li xmlns:f='urn:f' f:a='1'/>",
+  "<rdf:li rdf:parseType='Resource'><e:a e:b='1' e:c='1'/></rdf:li>",
+  "<rdf:li rdf:parseType='Resource'><e:a e:b='1'/><e:c>1</e:c></rdf:li>",
+  "<rdf:li><rdf:Bag/></rdf:li>",
+  "<rdf:li><rdf:Seq/></rdf:li>",
+  "<rdf:li><rdf:Seq><rdf:li><rdf:Seq/></rdf:li><rdf:li/></rdf:Seq></rdf:li>",
+  "<rdf:li><rdf:Seq><rdf:li><rdf:Seq><rdf:li/></rdf:Seq></rdf:li></rdf:Seq></rdf:li>",
+]
+
+test "items of an unordered array that barely differ still have one order" {
+  for first in lookalikes {
+    for second in lookalikes {
+      expect body_of(array_of("Bag", [first, second])) == body_of(array_of("Bag", [second, first]))
+    }
+  }
+}

@@ -1,7 +1,7 @@
 // Reads the RDF in a sidecar's XML as XMP's data model (ISO 16684-1, section 7 and annex C).
 // Every element, attribute and piece of text is either used or refused.
 import ./elements { Attribute, Element }
-import ./model { Node, Packet, Property }
+import ./model { ArrayKind, Node, Packet, Property }
 import ./names { Name, meta_namespace, rdf_namespace, xml_namespace }
 import ./source { Problem, problem }
 
@@ -112,11 +112,30 @@ type Form = plain | field_elements | field_attributes | uri(Text)
 
 // Reads the one element inside a property element.
 fn read_nested(element: Element, depth: Int) -> Node {
-  if not element.name.is_rdf("Description") { fail unexpected(element, "rdf:Description") }
+  for kind in ArrayKind.all {
+    if element.name.is_rdf(kind.element) {
+      return Node { value: :array(kind, read_items(element, depth + 1)) }
+    }
+  }
+
+  if not element.name.is_rdf("Description") { fail unexpected(element, "a structure or an array") }
   var fields = Fields { depth: depth + 1 }
   for attribute in element.attributes { fields.add_attribute(attribute) }
   fields.add_children(element)
   fields.into_node()
+}
+
+fn read_items(array: Element, depth: Int) -> List<Node> {
+  refuse_attributes(array)
+  refuse_text(array)
+  var items = List<Node>()
+  for child in array.children {
+    if not child.name.is_rdf("li") { fail unexpected(child, "rdf:li") }
+    check_depth(depth, child.offset)
+    items.push(read_node(child, depth))
+  }
+
+  items
 }
 
 // Collects the properties at one depth, whether they were attributes or elements.

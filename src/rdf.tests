@@ -97,3 +97,18 @@ test "two spellings can't be mixed in one element" {
   expect refusal_of("<e:a><rdf:Description e:b='1'><e:b>1</e:b></rdf:Description></e:a>")
     == "3:31: e:b is given twice"
 }
+
+test "an array holds only items" {
+  expect refusal_of("<e:a><rdf:Seq><rdf:_1/></rdf:Seq></e:a>")
+    == "3:15: expected rdf:li, but found <rdf:_1> in the namespace {rdf_namespace}"
+  expect refusal_of("<e:a><rdf:Bag>x</rdf:Bag></e:a>") == "3:15: this <rdf:Bag> can't hold text"
+  expect refusal_of("<e:a><rdf:Alt e:b='1'/></e:a>")
+    == "3:15: XMP can't represent e:b on this <rdf:Alt>"
+}
+
+test "items count toward the limit on nesting" {
+  (open, close) = ("<rdf:Bag><rdf:li>", "</rdf:li></rdf:Bag>")
+  expect refusal_of("<e:a>{open.repeat(255)}{close.repeat(255)}</e:a>") == "accepted"
+  expect refusal_of("<e:a>{open.repeat(256)}{close.repeat(256)}</e:a>")
+    == "3:4350: values are nested more than 256 deep"
+}
