@@ -1,5 +1,5 @@
 // Writes a packet in the canonical layout, in the order that it's given.
-import ./model { ArrayKind, Node, Packet, Property }
+import ./model { ArrayKind, Node, Packet, Property, Value }
 import ./names { meta_namespace, rdf_namespace }
 import ./prefixes { Prefixes }
 
@@ -51,13 +51,20 @@ fn Writer.properties(edit self, properties: [Property]) {
 }
 
 fn Writer.node(edit self, tag: Str, node: Node) {
-  match node.value {
-    :text("") => @line("<{tag}/>")
-    :text(text) => @line("<{tag}>{escape_text(text)}</{tag}>")
-    :uri(uri) => @line("<{tag}{attribute("rdf:resource", uri)}/>")
-    :structure([]) => @line("<{tag}{holds_fields}/>")
-    :structure(fields) => @element(tag, holds_fields, (edit inner) => inner.properties(fields))
-    :array(kind, items) => @element(tag, "", (edit inner) => inner.array(kind, items))
+  language = if node.language is some(code) { attribute("xml:lang", code) } else { "" }
+  @value(tag, language, node.value)
+}
+
+fn Writer.value(edit self, tag: Str, attributes: Str, value: Value) {
+  match value {
+    :text("") => @line("<{tag}{attributes}/>")
+    :text(text) => @line("<{tag}{attributes}>{escape_text(text)}</{tag}>")
+    :uri(uri) => @line("<{tag}{attributes}{attribute("rdf:resource", uri)}/>")
+    :structure([]) => @line("<{tag}{attributes}{holds_fields}/>")
+    :structure(fields) => {
+      @element(tag, attributes + holds_fields, (edit inner) => inner.properties(fields))
+    }
+    :array(kind, items) => @element(tag, attributes, (edit inner) => inner.array(kind, items))
   }
 }
 

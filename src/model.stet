@@ -6,7 +6,7 @@ pub data Packet { about: Text, properties: List<Property> }
 
 pub data Property { name: Name, node: Node }
 
-pub data Node { value: Value }
+pub data Node { value: Value, language: Text? = none }
 
 pub type Value = text(Text) | uri(Text) | structure(List<Property>) | array(ArrayKind, List<Node>)
 

@@ -120,6 +120,9 @@ expect body_of(array_of("Seq", [])) == "<ns1:a>\n  <rdf:Seq/>\n</ns1:a>"
 const lookalikes: [Str] = [
   "<rdf:li/>",
   "<rdf:li>a</rdf:li>",
+  "<rdf:li xml:lang=''>a</rdf:li>",
+  "<rdf:li xml:lang='en'>a</rdf:li>",
+  "<rdf:li xml:lang='fr'>a</rdf:li>",
   "<rdf:li rdf:resource='a'/>",
   "<rdf:li rdf:parseType='Resource'/>",
   "<rdf:li e:a='1'/>",
@@ -140,4 +143,45 @@ test "items of an unordered array that barely differ still have one order" {
       expect body_of(array_of("Bag", [first, second])) == body_of(array_of("Bag", [second, first]))
     }
   }
+}
+
+// Normalizes an array whose items are written "tag=text" or "text", and lists them the same way.
+fn reordered(kind: Str, items: Str) -> Text {
+  elements = items.words().map(item => match item.cut('=') {
+    (tag, some(text)) => "<rdf:li xml:lang='{tag}'>{text}</rdf:li>"
+    (text, none) => "<rdf:li>{text}</rdf:li>"
+  })
+
+  body = body_of("<e:a><rdf:{kind}>{elements.join("")}</rdf:{kind}></e:a>")
+  bare = body.replace(`<rdf:li xml:lang="`, "").replace(`">`, "=").replace("<rdf:li>", "")
+  bare.replace("</rdf:li>", "").words().filter(word => not word.starts_with("<")).join(" ")
+}
+
+test "the default translation comes first, and the others by their tags" {
+  captions = each("zh=z X-DEFAULT=d fr=f en-gb=e", "x-default=d en-GB=e zh=z FR=f")
+  expect reordered("Alt", captions) == "x-default=d en-GB=e fr=f zh=z"
+}
+
+test "with no x-default, the first translation stays the default" {
+  expect reordered("Alt", "fr=f zh=z de=d") == "fr=f de=d zh=z"
+}
+
+test "translations with the same tag are all kept, in their order" {
+  expect reordered("Alt", "en=2 x-default=2 en=1 x-default=1")
+    == "x-default=2 en=2 en=1 x-default=1"
+}
+
+test "among other alternatives, only the default moves" {
+  expect reordered("Alt", "fr=f plain x-default=d de=d") == "x-default=d fr=f plain de=d"
+}
+
+expect reordered("Seq", "fr=f x-default=d de=d") == "fr=f x-default=d de=d"
+
+test "any value can have a language" {
+  expect body_of("<e:a xml:lang='EN'/><e:b xml:lang='de' e:f='1'/>") == """
+    <ns1:a xml:lang="en"/>
+    <ns1:b xml:lang="de" rdf:parseType="Resource">
+      <ns1:f>1</ns1:f>
+    </ns1:b>
+    """
 }

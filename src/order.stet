@@ -1,4 +1,5 @@
 // Puts whatever has no order of its own into the canonical one.
+import ./language { default_tag }
 import ./model { ArrayKind, Node, Packet, Property, Value }
 
 pub fn arrange(packet: Packet) -> Packet {
@@ -19,7 +20,7 @@ fn arrange_node(node: Node) -> Node {
     :array(kind, items) => :array(kind, sort_items(kind, items.map(item => arrange_node(item))))
   }
 
-  Node { value }
+  Node { value, language: node.language }
 }
 
 fn sort_properties(take properties: List<Property>) -> List<Property> {
@@ -35,10 +36,30 @@ fn sort_items(kind: ArrayKind, take items: List<Node>) -> List<Node> {
 
   match kind {
     :unordered => items.sort_by(item => sort_key(item))
-    :ordered | :alternative => {}
+    :ordered => {}
+    :alternative => sort_alternatives(edit items)
   }
 
   items
+}
+
+// The first alternative is the default, so only one that's tagged as such may take its place.
+fn sort_alternatives(edit items: List<Node>) {
+  if items.find_where(item => is_default(item)) is some(at) {
+    item = items.remove(at)
+    items.insert(0, item)
+  }
+
+  // A reader picks a translation by its tag, but other alternatives may be in order of preference.
+  if items.size > 1 and items.all(item => is_translation(item)) {
+    items[1..].sort_by(item => item.language else "")
+  }
+}
+
+fn is_default(item: Node) -> Bool { item.language is some(tag) and tag == default_tag }
+
+fn is_translation(item: Node) -> Bool {
+  item.value is :text(_) and item.language is some(tag) and not tag.is_empty()
 }
 
 // Spells out all of an arranged node, so that only equal nodes tie. Texts sort by code point.
@@ -62,6 +83,8 @@ fn add_node(edit key: Text, node: Node) {
       add_words(edit key, [""])
     }
   }
+
+  add_words(edit key, [if node.language is some(tag) { "in {tag}" } else { "" }])
 }
 
 // An empty word ends a list, as no namespace is empty.

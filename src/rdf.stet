@@ -1,6 +1,7 @@
 // Reads the RDF in a sidecar's XML as XMP's data model (ISO 16684-1, section 7 and annex C).
 // Every element, attribute and piece of text is either used or refused.
 import ./elements { Attribute, Element }
+import ./language
 import ./model { ArrayKind, Node, Packet, Property }
 import ./names { Name, meta_namespace, rdf_namespace, xml_namespace }
 import ./source { Problem, problem }
@@ -66,8 +67,21 @@ fn is_about(name: Name) -> Bool {
 
 // Reads the value of a property element. A packet's own properties have a depth of 1.
 fn read_node(element: Element, depth: Int) -> Node {
+  var node = read_value(element, depth)
+  if element.attributes.first_where(each => is_language(each.name)) is some(attribute) {
+    node.language = language.canonical_case(attribute.value)
+  }
+
+  node
+}
+
+fn is_language(name: Name) -> Bool { name.namespace == xml_namespace and name.local == "lang" }
+
+// Reads all of a property element but its xml:lang.
+fn read_value(element: Element, depth: Int) -> Node {
   var fields = Fields { depth: depth + 1 }, form = Form.plain
   for attribute in element.attributes {
+    if is_language(attribute.name) { continue }
     if attribute.name.is_rdf("parseType") {
       if attribute.value != "Resource" {
         fail problem(

@@ -1,0 +1,34 @@
+// Language tags, such as en-GB. Their case has no meaning (RFC 5646, section 2.1.1).
+
+// Marks the translation to show when the reader's language isn't offered.
+pub const default_tag = "x-default"
+
+// Returns the tag in its customary case, as in zh-Hant-TW. What isn't a tag is left as it is.
+pub fn canonical_case(tag: Str) -> Text {
+  if not tag.bytes.all(byte => byte.is_letter() or byte.is_digit() or byte == '-') { return tag }
+  var subtags = List<Text>(), is_extension = false
+  for subtag in tag.split('-') {
+    lower = subtag.lower_ascii()
+    is_extension = is_extension or subtag.size == 1
+    subtags.push(match subtag.size {
+      2 if not subtags.is_empty() and not is_extension => subtag.upper_ascii()
+      4 if not subtags.is_empty() and not is_extension => subtag[..1].upper_ascii() + lower[1..]
+      else => lower
+    })
+  }
+
+  subtags.join("-")
+}
+
+expect canonical_case("EN-gb") == "en-GB"
+expect canonical_case("ZH-hANT-tw") == "zh-Hant-TW"
+expect canonical_case("X-Default") == "x-default"
+expect canonical_case("az-latn-X-LATN-CA") == "az-Latn-x-latn-ca"
+expect canonical_case("de-CH-1996") == "de-CH-1996"
+expect canonical_case("en_US") == "en_US"
+expect canonical_case("") == ""
+
+test "only the case changes, and only once" (tag: Text) {
+  expect canonical_case(tag).lower_ascii() == tag.lower_ascii()
+  expect canonical_case(canonical_case(tag)) == canonical_case(tag)
+}
