@@ -35,6 +35,7 @@ fn collect_namespaces(properties: [Property], edit namespaces: Set<Text>) {
 }
 
 fn collect_inner_namespaces(node: Node, edit namespaces: Set<Text>) {
+  collect_namespaces(node.qualifiers, edit namespaces)
   match node.value {
     :text(_) | :uri(_) => {}
     :structure(fields) => collect_namespaces(fields, edit namespaces)
@@ -52,7 +53,11 @@ fn Writer.properties(edit self, properties: [Property]) {
 
 fn Writer.node(edit self, tag: Str, node: Node) {
   language = if node.language is some(code) { attribute("xml:lang", code) } else { "" }
-  @value(tag, language, node.value)
+  if node.qualifiers.is_empty() { return @value(tag, language, node.value) }
+  @element(tag, language + holds_fields, (edit inner) => {
+    inner.value("rdf:value", "", node.value)
+    inner.properties(node.qualifiers)
+  })
 }
 
 fn Writer.value(edit self, tag: Str, attributes: Str, value: Value) {

@@ -6,7 +6,8 @@ pub data Packet { about: Text, properties: List<Property> }
 
 pub data Property { name: Name, node: Node }
 
-pub data Node { value: Value, language: Text? = none }
+// `language` is the xml:lang qualifier, and `qualifiers` are the others.
+pub data Node { value: Value, language: Text? = none, qualifiers: List<Property> = [] }
 
 pub type Value = text(Text) | uri(Text) | structure(List<Property>) | array(ArrayKind, List<Node>)
 

@@ -124,6 +124,8 @@ const lookalikes: [Str] = [
   "<rdf:li xml:lang='en'>a</rdf:li>",
   "<rdf:li xml:lang='fr'>a</rdf:li>",
   "<rdf:li rdf:resource='a'/>",
+  "<rdf:li rdf:value='a' e:q='1'/>",
+  "<rdf:li rdf:value='a' e:q='2'/>",
   "<rdf:li rdf:parseType='Resource'/>",
   "<rdf:li e:a='1'/>",
   "<rdf:li e:a='2'/>",
@@ -184,4 +186,53 @@ test "any value can have a language" {
       <ns1:f>1</ns1:f>
     </ns1:b>
     """
+}
+
+test "every spelling of a qualified value comes out the same" {
+  qualified = each(
+    "<e:a e:r='2' rdf:value='v' xml:lang='en' e:q='1'/>",
+    "<e:a xml:lang='en'><rdf:Description rdf:value='v' e:r='2' e:q='1'/></e:a>",
+    "<e:a><rdf:Description e:r='2' e:q='1'><rdf:value xml:lang='en'>v</rdf:value></rdf:Description></e:a>",
+    "<e:a rdf:parseType='Resource' xml:lang='en'><e:r>2</e:r><e:q>1</e:q><rdf:value xml:lang='EN'>v</rdf:value></e:a>",
+  )
+  expect body_of(qualified) == """
+    <ns1:a xml:lang="en" rdf:parseType="Resource">
+      <rdf:value>v</rdf:value>
+      <ns1:q>1</ns1:q>
+      <ns1:r>2</ns1:r>
+    </ns1:a>
+    """
+}
+
+expect body_of("<e:a rdf:value='v'/>") == "<ns1:a>v</ns1:a>"
+
+expect body_of("<e:a e:q='1' rdf:resource='u'/>")
+  == body_of("<e:a rdf:parseType='Resource'><rdf:value rdf:resource='u'/><e:q>1</e:q></e:a>")
+
+test "an array can be qualified, and so can a qualifier" {
+  qualified = """
+    <e:a rdf:parseType='Resource' xmlns:z='urn:z'>
+      <e:q rdf:value='1' z:r='2'/>
+      <rdf:value><rdf:Bag/></rdf:value>
+    </e:a>
+    """
+  expect body_of(qualified) == """
+    <ns1:a rdf:parseType="Resource">
+      <rdf:value>
+        <rdf:Bag/>
+      </rdf:value>
+      <ns1:q rdf:parseType="Resource">
+        <rdf:value>1</rdf:value>
+        <ns2:r>2</ns2:r>
+      </ns1:q>
+    </ns1:a>
+    """
+}
+
+test "the longest spelling still reaches the limit on nesting" {
+  open = "<e:s><rdf:Description e:q='1'><rdf:value><rdf:Description>".repeat(255)
+  close = "</rdf:Description></rdf:value></rdf:Description></e:s>".repeat(255)
+  sidecar = sidecar_of("{open}<e:a>1</e:a>{close}")
+  output = normalize("<xmpmeta xmlns='adobe:ns:meta/'>{sidecar}</xmpmeta>")
+  expect normalize(output) == output
 }

@@ -20,7 +20,7 @@ fn arrange_node(node: Node) -> Node {
     :array(kind, items) => :array(kind, sort_items(kind, items.map(item => arrange_node(item))))
   }
 
-  Node { value, language: node.language }
+  Node { value, language: node.language, qualifiers: arrange_properties(node.qualifiers) }
 }
 
 fn sort_properties(take properties: List<Property>) -> List<Property> {
@@ -85,6 +85,7 @@ fn add_node(edit key: Text, node: Node) {
   }
 
   add_words(edit key, [if node.language is some(tag) { "in {tag}" } else { "" }])
+  add_properties(edit key, node.qualifiers)
 }
 
 // An empty word ends a list, as no namespace is empty.

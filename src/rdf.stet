@@ -10,9 +10,9 @@ import ./source { Problem, problem }
 // that every spelling of a sidecar that's accepted, including the canonical one, is accepted too.
 pub const max_nesting = 256
 
-// Three elements wrap the properties, and the longest spelling of a value takes two more. One
+// Three elements wrap the properties, and the longest spelling of a value takes four more. One
 // level is spare, so that a value that is just too deep gets the message about values.
-const max_element_levels = 3 + 2 * max_nesting + 1
+const max_element_levels = 3 + 4 * max_nesting + 1
 
 pub fn parse(text: Str) -> Packet {
   root = elements.parse(text, max_element_levels)
@@ -69,7 +69,12 @@ fn is_about(name: Name) -> Bool {
 fn read_node(element: Element, depth: Int) -> Node {
   var node = read_value(element, depth)
   if element.attributes.first_where(each => is_language(each.name)) is some(attribute) {
-    node.language = language.canonical_case(attribute.value)
+    tag = language.canonical_case(attribute.value)
+    if node.language is some(inner) and inner != tag {
+      fail problem(attribute.offset, "{attribute.written} differs from the one on its rdf:value")
+    }
+
+    node.language = tag
   }
 
   node
@@ -79,50 +84,37 @@ fn is_language(name: Name) -> Bool { name.namespace == xml_namespace and name.lo
 
 // Reads all of a property element but its xml:lang.
 fn read_value(element: Element, depth: Int) -> Node {
-  var fields = Fields { depth: depth + 1 }, form = Form.plain
-  for attribute in element.attributes {
-    if is_language(attribute.name) { continue }
-    if attribute.name.is_rdf("parseType") {
-      if attribute.value != "Resource" {
-        fail problem(
-          attribute.offset,
-          "XMP can't represent {attribute.written}=\"{attribute.value}\"",
-        )
+  attributes = element.attributes.filter(each => not is_language(each.name))
+  var fields = Fields { depth: depth + 1 }
+  if attributes.first_where(each => each.name.is_rdf("parseType")) is some(kind) {
+    if kind.value != "Resource" {
+      fail problem(kind.offset, "XMP can't represent {kind.written}=\"{kind.value}\"")
+    }
+
+    if attributes.first_where(each => each.name != kind.name) is some(other) {
+      fail misplaced(other, element)
+    }
+
+    fields.add_children(element)
+  } else if not element.children.is_empty() {
+    if attributes.first() is some(attribute) { fail misplaced(attribute, element) }
+    return read_nested(only_child(element), depth)
+  } else if attributes.is_empty() {
+    return Node { value: :text(element.text) }
+  } else {
+    for attribute in attributes {
+      if attribute.name.is_rdf("resource") {
+        fields.set_value(Node { value: :uri(attribute.value) }, attribute.offset)
+      } else {
+        fields.add_attribute(attribute)
       }
-
-      if form is not :plain { fail misplaced(attribute, element) }
-      form = :field_elements
-    } else if form is :field_elements | :uri(_) or not element.children.is_empty() {
-      fail misplaced(attribute, element)
-    } else if attribute.name.is_rdf("resource") {
-      if form is not :plain { fail misplaced(attribute, element) }
-      form = :uri(attribute.value)
-    } else {
-      fields.add_attribute(attribute)
-      form = :field_attributes
     }
+
+    refuse_text(element)
   }
 
-  match form {
-    :plain if element.children.is_empty() => Node { value: :text(element.text) }
-    :plain => read_nested(only_child(element), depth)
-    :field_elements => {
-      fields.add_children(element)
-      fields.into_node()
-    }
-    :field_attributes => {
-      refuse_text(element)
-      fields.into_node()
-    }
-    :uri(uri) => {
-      refuse_text(element)
-      Node { value: :uri(uri) }
-    }
-  }
+  fields.into_node()
 }
-
-// What a property element's attributes say about where its value is.
-type Form = plain | field_elements | field_attributes | uri(Text)
 
 // Reads the one element inside a property element.
 fn read_nested(element: Element, depth: Int) -> Node {
@@ -152,22 +144,51 @@ fn read_items(array: Element, depth: Int) -> List<Node> {
   items
 }
 
-// Collects the properties at one depth, whether they were attributes or elements.
-type Fields { depth: Int, properties: List<Property> = [], names: Set<Name> = Set() }
+// Collects the properties at one depth, whether they were attributes or elements. They are a
+// structure's fields, unless one is rdf:value, which makes the others its qualifiers.
+type Fields {
+  depth: Int,
+  properties: List<Property> = [],
+  names: Set<Name> = Set(),
+  value: Node? = none,
+}
 
-fn Fields.into_node(take self) -> Node { Node { value: :structure(take @properties) } }
+fn Fields.into_node(take self) -> Node {
+  Fields { properties, value, .. } = take self
+  node = value else return Node { value: :structure(properties) }
+  Node { ..node, qualifiers: properties }
+}
 
 fn Fields.add_attribute(edit self, attribute: Attribute) {
+  node = Node { value: :text(attribute.value) }
+  if attribute.name.is_rdf("value") { return @set_value(node, attribute.offset) }
   @take_name(attribute.name, attribute.written, attribute.offset)
-  @properties.push(Property { name: attribute.name, node: Node { value: :text(attribute.value) } })
+  @properties.push(Property { name: attribute.name, node })
 }
 
 fn Fields.add_children(edit self, parent: Element) {
   refuse_text(parent)
   for child in parent.children {
-    @take_name(child.name, child.written, child.offset)
-    @properties.push(Property { name: child.name, node: read_node(child, @depth) })
+    if child.name.is_rdf("value") {
+      @set_value(read_node(child, @depth - 1), child.offset)
+    } else {
+      @take_name(child.name, child.written, child.offset)
+      @properties.push(Property { name: child.name, node: read_node(child, @depth) })
+    }
   }
+}
+
+fn Fields.set_value(edit self, take node: Node, offset: Size) {
+  if @depth == 1 {
+    fail problem(offset, "rdf:value has to be inside a property")
+  }
+
+  if @value is not none { fail problem(offset, "the property already has a value") }
+  if not node.qualifiers.is_empty() {
+    fail problem(offset, "qualifiers belong beside rdf:value, and not inside it")
+  }
+
+  @value = node
 }
 
 fn Fields.take_name(edit self, name: Name, written: Str, offset: Size) {

@@ -112,3 +112,15 @@ test "items count toward the limit on nesting" {
   expect refusal_of("<e:a>{open.repeat(256)}{close.repeat(256)}</e:a>")
     == "3:4350: values are nested more than 256 deep"
 }
+
+test "a qualified property has one value, one language and one level of qualifiers" {
+  expect refusal_of("<rdf:value/>") == "3:1: rdf:value has to be inside a property"
+  expect refusal_of("<e:a rdf:value='1' rdf:resource='u'/>")
+    == "3:20: the property already has a value"
+  expect refusal_of("<e:a rdf:parseType='Resource'><rdf:value/><rdf:value/></e:a>")
+    == "3:43: the property already has a value"
+  expect refusal_of("<e:a xml:lang='en' rdf:parseType='Resource'><rdf:value xml:lang='fr'/></e:a>")
+    == "3:6: xml:lang differs from the one on its rdf:value"
+  expect refusal_of("<e:a rdf:parseType='Resource'><rdf:value rdf:value='1' e:q='2'/></e:a>")
+    == "3:31: qualifiers belong beside rdf:value, and not inside it"
+}
