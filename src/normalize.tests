@@ -236,3 +236,35 @@ test "the longest spelling still reaches the limit on nesting" {
   output = normalize("<xmpmeta xmlns='adobe:ns:meta/'>{sidecar}</xmpmeta>")
   expect normalize(output) == output
 }
+
+test "every spelling of a typed structure comes out the same" {
+  typed = each(
+    "<e:a><e:Person e:f='1'/></e:a>",
+    "<e:a e:f='1' rdf:type='urn:ePerson'/>",
+    "<e:a rdf:parseType='Resource'><e:f>1</e:f><rdf:type rdf:resource='urn:ePerson'/></e:a>",
+    "<e:a rdf:parseType='Resource'><rdf:value e:f='1'/><rdf:type rdf:resource='urn:ePerson'/></e:a>",
+  )
+  expect body_of(typed) == """
+    <ns1:a rdf:parseType="Resource">
+      <rdf:type rdf:resource="urn:ePerson"/>
+      <ns1:f>1</ns1:f>
+    </ns1:a>
+    """
+}
+
+test "a type stays a qualifier where it can't be a field" {
+  expect body_of("<e:a><e:Name rdf:value='v'/></e:a>") == """
+    <ns1:a rdf:parseType="Resource">
+      <rdf:value>v</rdf:value>
+      <rdf:type rdf:resource="urn:eName"/>
+    </ns1:a>
+    """
+  expect body_of("<e:a><e:Outer><rdf:value><e:Inner/></rdf:value></e:Outer></e:a>") == """
+    <ns1:a rdf:parseType="Resource">
+      <rdf:value rdf:parseType="Resource">
+        <rdf:type rdf:resource="urn:eInner"/>
+      </rdf:value>
+      <rdf:type rdf:resource="urn:eOuter"/>
+    </ns1:a>
+    """
+}

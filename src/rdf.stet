@@ -124,8 +124,8 @@ fn read_nested(element: Element, depth: Int) -> Node {
     }
   }
 
-  if not element.name.is_rdf("Description") { fail unexpected(element, "a structure or an array") }
   var fields = Fields { depth: depth + 1 }
+  if not element.name.is_rdf("Description") { fields.add_type_of(element) }
   for attribute in element.attributes { fields.add_attribute(attribute) }
   fields.add_children(element)
   fields.into_node()
@@ -156,11 +156,35 @@ type Fields {
 fn Fields.into_node(take self) -> Node {
   Fields { properties, value, .. } = take self
   node = value else return Node { value: :structure(properties) }
-  Node { ..node, qualifiers: properties }
+  with_type_as_field(Node { ..node, qualifiers: properties })
+}
+
+// XMP calls a structure's rdf:type a qualifier, and RDF calls it a field. Both become a field.
+fn with_type_as_field(take node: Node) -> Node {
+  at = node.qualifiers.find_where(each => each.name.is_rdf("type")) else return node
+  if edit node.value is :structure(fields) and not fields.any(each => each.name.is_rdf("type")) {
+    fields.push(node.qualifiers.remove(at))
+  }
+
+  node
+}
+
+// An element that stands in place of rdf:Description gives its own name as the rdf:type.
+fn Fields.add_type_of(edit self, element: Element) {
+  if element.name.namespace.is_empty() or is_reserved(element.name) {
+    fail unexpected(element, "a structure or an array")
+  }
+
+  name = Name { namespace: rdf_namespace, local: "type" }
+  @take_name(name, "rdf:type", element.offset)
+  uri = element.name.namespace + element.name.local
+  @properties.push(Property { name, node: Node { value: :uri(uri) } })
 }
 
 fn Fields.add_attribute(edit self, attribute: Attribute) {
-  node = Node { value: :text(attribute.value) }
+  // RDF reads an rdf:type attribute as a URI, and any other as text.
+  is_uri = attribute.name.is_rdf("type")
+  node = Node { value: if is_uri { :uri(attribute.value) } else { :text(attribute.value) } }
   if attribute.name.is_rdf("value") { return @set_value(node, attribute.offset) }
   @take_name(attribute.name, attribute.written, attribute.offset)
   @properties.push(Property { name: attribute.name, node })
@@ -193,7 +217,7 @@ fn Fields.set_value(edit self, take node: Node, offset: Size) {
 
 fn Fields.take_name(edit self, name: Name, written: Str, offset: Size) {
   if name.namespace.is_empty() { fail problem(offset, "{written} has no namespace") }
-  if name.namespace is names.rdf_namespace | names.xml_namespace {
+  if is_reserved(name) and not name.is_rdf("type") {
     fail problem(offset, "XMP can't represent {written} here")
   }
 
@@ -201,6 +225,8 @@ fn Fields.take_name(edit self, name: Name, written: Str, offset: Size) {
   check_depth(@depth, offset)
   _ = @names.add(name)
 }
+
+fn is_reserved(name: Name) -> Bool { name.namespace is names.rdf_namespace | names.xml_namespace }
 
 fn check_depth(depth: Int, offset: Size) {
   if depth > max_nesting {

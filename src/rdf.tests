@@ -124,3 +124,12 @@ test "a qualified property has one value, one language and one level of qualifie
   expect refusal_of("<e:a rdf:parseType='Resource'><rdf:value rdf:value='1' e:q='2'/></e:a>")
     == "3:31: qualifiers belong beside rdf:value, and not inside it"
 }
+
+test "markup in a value isn't taken for a type" {
+  expect refusal_of("<e:a><b/></e:a>")
+    == "3:6: expected a structure or an array, but found <b> in no namespace"
+  expect refusal_of("<e:a><rdf:li/></e:a>")
+    == "3:6: expected a structure or an array, but found <rdf:li> in the namespace {rdf_namespace}"
+  expect refusal_of("<e:a><e:b>bold</e:b></e:a>") == "3:11: this <e:b> can't hold text"
+  expect refusal_of("<e:a><e:T rdf:type='u'/></e:a>") == "3:11: rdf:type is given twice"
+}
