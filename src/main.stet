@@ -1,4 +1,4 @@
-// xmpnorm [FILE]
+// xmpnorm [FILE] [--output OUT]
 import cli
 import io
 import system
@@ -6,9 +6,12 @@ import ./normalize { normalize }
 import ./source
 
 // Rewrites an XMP sidecar in one canonical form. With no FILE, or with -, it reads standard input.
-data Options { file: cli.FileOrDash? }
+data Options {
+  file: cli.FileOrDash?,
+  output: cli.FileOrDash?,  // save the result to OUT, which may be FILE, and don't print it
+}
 
-Options is cli.Cli { file as "FILE" }
+Options is cli.Cli { file as "FILE", output as "-o --output OUT" }
 
 const exit_refused: u8 = 1
 const exit_unreadable: u8 = 2
@@ -37,7 +40,7 @@ fn main() -> u8 {
     return report(exit_refused, describe(refusal, options.file))
   }
 
-  io.with_stdout(add => add(output)) catch e {
+  io.save_or_print(options.output?.path(), add => add(output)) catch e {
     return report(exit_unwritable, "couldn't write the result: {e}")
   }
 

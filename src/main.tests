@@ -1,5 +1,7 @@
 // These tests run the real main on a simulated machine.
-import server/scenarios { CommandResult, run_command, start_command }
+import server/scenarios {
+  CommandResult, check_all_or_nothing, check_concurrent, read_file, run_command, start_command,
+}
 import ./samples { sidecar_of }
 
 const sidecar: Text = sidecar_of("<e:b>2</e:b><e:a>1</e:a>")
@@ -46,4 +48,38 @@ test "a reader that goes away ends the tool with 141" with scenarios {
     process.close_output()
     expect process.wait_for_exit(1m) == 141
   })
+}
+
+test "--output saves to a new file, or in place" with scenarios {
+  with_tool(() => {
+    expect run_command("in.xmp -o out.xmp") == CommandResult {}
+    expect read_file("out.xmp") == canonical and read_file("in.xmp") == sidecar
+    expect run_command("in.xmp --output in.xmp") == CommandResult {}
+    expect read_file("in.xmp") == canonical
+  })
+}
+
+test "a refusal leaves the output file as it was" with scenarios {
+  with_tool(() => {
+    expect run_command("bad.xmp -o in.xmp").exit_code == 1 and read_file("in.xmp") == sidecar
+    expect run_command("bad.xmp -o new.xmp").exit_code == 1 and read_file("new.xmp") is none
+  })
+}
+
+test "a result that can't be saved exits with 3" with scenarios {
+  with_tool(() => {
+    expect run_command("in.xmp -o nowhere/out.xmp") == CommandResult {
+      exit_code: 3,
+      stderr: "xmpnorm: couldn't write the result: \"nowhere/out.xmp\": no such file or folder\n",
+    }
+  })
+}
+
+test "whatever fails during a save in place, the file is the old one or the new one"
+    with scenarios {
+  with_tool(() => check_all_or_nothing("in.xmp -o in.xmp"))
+}
+
+test "two runs at once act as if one ran after the other" with scenarios {
+  with_tool(() => check_concurrent("in.xmp -o in.xmp", each("in.xmp -o in.xmp", "in.xmp")))
 }

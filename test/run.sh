@@ -30,6 +30,12 @@ cp out canonical.xmp
 expect_exit 0 "$PROGRAM" < canonical.xmp
 cmp canonical.xmp out
 
+expect_exit 0 "$PROGRAM" in.xmp -o saved.xmp
+cmp canonical.xmp saved.xmp
+cp in.xmp in-place.xmp
+expect_exit 0 "$PROGRAM" --output in-place.xmp in-place.xmp
+cmp canonical.xmp in-place.xmp
+
 sed 's/d:format/format/' in.xmp > bad.xmp
 expect_exit 1 "$PROGRAM" bad.xmp
 expect_text err 'xmpnorm: bad.xmp:2:59: format has no namespace'
