@@ -1,4 +1,7 @@
+import random
+import ./model { Node, Property }
 import ./samples { rdf_of, sidecar_of }
+import ./spellings
 
 // Returns the lines that hold the canonical form's properties, without their common indentation.
 fn body_of(properties: Str) -> Text {
@@ -267,4 +270,77 @@ test "a type stays a qualifier where it can't be a field" {
       <rdf:type rdf:resource="urn:eOuter"/>
     </ns1:a>
     """
+}
+
+// A slow model of when the output says what the input did, which sorts nothing.
+fn keeps_properties(before: [Property], after: [Property]) -> Bool {
+  before.size == after.size
+    and before.all(a => after.any(b => a.name == b.name and keeps_node(a.node, b.node)))
+}
+
+fn keeps_node(before: Node, after: Node) -> Bool {
+  before.language == after.language
+    and keeps_properties(before.qualifiers, after.qualifiers)
+    and match (before.value, after.value) {
+      (:structure(a), :structure(b)) => keeps_properties(a, b)
+      (:array(:ordered, a), :array(:ordered, b)) => keeps_order(a, b)
+      (:array(:unordered, a), :array(:unordered, b)) => keeps_items(a, b)
+      (:array(:alternative, a), :array(:alternative, b)) => keeps_alternatives(a, b)
+      (a, b) => a == b
+    }
+}
+
+fn keeps_order(before: [Node], after: [Node]) -> Bool {
+  before.size == after.size and every i in 0..before.size { keeps_node(before[i], after[i]) }
+}
+
+fn keeps_items(before: [Node], after: [Node]) -> Bool {
+  var left = copy after
+  for item in before {
+    _ = left.remove(left.find_where(each => keeps_node(item, each)) else return false)
+  }
+
+  left.is_empty()
+}
+
+fn keeps_alternatives(before: [Node], after: [Node]) -> Bool {
+  if before.is_empty() or after.is_empty() { return before.size == after.size }
+  at = before.find_where(item => item.language == "x-default") else 0
+  others = before[..at] + before[at + 1..]
+  are_translations = before.all(item => item.value is :text(_) and item.language is not none)
+  keeps_node(before[at], after[0])
+    and if are_translations {
+      keeps_items(others, after[1..])
+    } else {
+      keeps_order(others, after[1..])
+    }
+}
+
+test "any two spellings of a packet give one form, which says the same and is stable" (seed: u64) {
+  var rng = random.new(seed)
+  packet = spellings.any_packet(edit rng)
+  output = normalize(spellings.spell(packet, seed))
+  expect normalize(spellings.spell(packet, seed +% 1)) == output
+  expect normalize(output) == output
+
+  written = rdf.parse(output)
+  expect written.about == packet.about and keeps_properties(packet.properties, written.properties)
+}
+
+test "a damaged sidecar is refused at a place inside it, or has a stable form" (
+  seed: u64,
+  position: u16,
+  new_byte: u8?,
+) {
+  var rng = random.new(seed)
+  var input = spellings.spell(spellings.any_packet(edit rng), seed).into_bytes()
+  index = Int(position) % input.size
+  if new_byte is some(byte) { input[index] = byte } else { input.truncate(index) }
+  output = normalize(input) catch refusal {
+    expect 1 <= refusal.line <= 1 + input.count(byte => byte is '\r' | '\n')
+    expect 1 <= refusal.column <= 1 + input.size
+    return
+  }
+
+  expect normalize(output) == output
 }
