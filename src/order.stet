@@ -3,10 +3,20 @@ import ./language { default_tag }
 import ./model { ArrayKind, Node, Packet, Property, Value }
 
 pub fn arrange(packet: Packet) -> Packet {
+  claim result.about == packet.about
+  claim every text: Text, tag: Text? {
+    count_in_properties(result.properties, text, tag)
+      == count_in_properties(packet.properties, text, tag)
+  }
+
   Packet { about: packet.about, properties: arrange_properties(packet.properties) }
 }
 
 fn arrange_properties(properties: [Property]) -> List<Property> {
+  claim every text: Text, tag: Text? {
+    count_in_properties(result, text, tag) == count_in_properties(properties, text, tag)
+  }
+
   sort_properties(properties.map(each => Property {
     name: each.name,
     node: arrange_node(each.node),
@@ -14,6 +24,18 @@ fn arrange_properties(properties: [Property]) -> List<Property> {
 }
 
 fn arrange_node(node: Node) -> Node {
+  claim result.language == node.language
+  claim if node.value is :text(_) | :uri(_) { result.value == node.value }
+  claim if node.value is :array(:ordered, items) {
+    result.value is :array(:ordered, arranged)
+      and arranged.size == items.size
+      and every i in 0..items.size { arranged[i] == arrange_node(items[i]) }
+  }
+
+  claim every text: Text, tag: Text? {
+    count_in_node(result, text, tag) == count_in_node(node, text, tag)
+  }
+
   value: Value = match node.value {
     :text(_) | :uri(_) => node.value
     :structure(fields) => :structure(arrange_properties(fields))
@@ -25,6 +47,7 @@ fn arrange_node(node: Node) -> Node {
 
 fn sort_properties(take properties: List<Property>) -> List<Property> {
   claim is_permutation(result, old properties)
+  claim every i in 1..result.size { result[i - 1].name <= result[i].name }
 
   properties.sort_by(property => property.name)
   properties
@@ -33,6 +56,11 @@ fn sort_properties(take properties: List<Property>) -> List<Property> {
 fn sort_items(kind: ArrayKind, take items: List<Node>) -> List<Node> {
   claim is_permutation(result, old items)
   claim if kind == :ordered { result == old items }
+
+  // A caption's default is the first version that's tagged x-default, or else the first of all.
+  claim if kind == :alternative and result.size > 0 {
+    result[0] == (old items)[(old items).find_where(item => item.language == "x-default") else 0]
+  }
 
   match kind {
     :unordered => items.sort_by(item => sort_key(item))
@@ -104,4 +132,19 @@ fn add_words(edit key: Text, words: [Str]) {
     key.add(word)
     key.push('\0')
   }
+}
+
+// Counts the values, at any depth, that are this text or URI and have this language tag.
+spec fn count_in_node(node: Node, text: Text, tag: Text?) -> Int {
+  in_value = match node.value {
+    :text(own) | :uri(own) => if own == text and node.language == tag { 1 } else { 0 }
+    :structure(fields) => count_in_properties(fields, text, tag)
+    :array(_, items) => items.sum(item => count_in_node(item, text, tag))
+  }
+
+  in_value + count_in_properties(node.qualifiers, text, tag)
+}
+
+spec fn count_in_properties(properties: [Property], text: Text, tag: Text?) -> Int {
+  properties.sum(property => count_in_node(property.node, text, tag))
 }
