@@ -34,6 +34,10 @@ fn report(exit_code: u8, message: Str) -> u8 {
 }
 
 fn main() -> u8 {
+  // Nothing is saved or printed for a sidecar that's refused.
+  claim before io.save_or_print(_, _) { normalize returned _ }
+  claim never uses files except [files.read, io.save_or_print]
+
   options = cli.read<Options>("xmpnorm") catch e { return cli.report(e) }
   input = read_input(options.file) catch e { return report(exit_unreadable, "{e}") }
   output = normalize(input) catch refusal {
