@@ -46,3 +46,10 @@ expect_text err 'no such file or folder'
 
 expect_exit 0 "$PROGRAM" --help
 expect_text out usage
+
+# Two editors' files for one portrait have the same form, which has that form too.
+examples=$(dirname "$0")/../examples
+for name in studio catalog canonical; do
+  expect_exit 0 "$PROGRAM" - < "$examples/$name.xmp"
+  cmp "$examples/canonical.xmp" out
+done
