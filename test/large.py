@@ -1,0 +1,60 @@
+#!/usr/bin/env python3
+"""Runs sidecars that are large in each direction through the built program.
+
+SCALE multiplies their sizes. A step that's quadratic runs into the time limit.
+"""
+import os
+import subprocess
+import time
+
+N = 100_000 * int(os.environ.get("SCALE", 1))
+
+
+def sidecar(properties, attributes=""):
+    return (
+        "<rdf:RDF xmlns:rdf='http://www.w3.org/1999/02/22-rdf-syntax-ns#' xmlns:e='urn:e'>"
+        f"<rdf:Description {attributes}>{properties}</rdf:Description></rdf:RDF>"
+    ).encode()
+
+
+def run(xml):
+    return subprocess.run([os.environ["PROGRAM"]], input=xml, capture_output=True, timeout=120)
+
+
+def check(name, xml, marker, count):
+    start = time.monotonic()
+    first = run(xml)
+    print(f"{name}: {len(xml) / 1e6:.1f} MB in {time.monotonic() - start:.2f} s")
+    assert first.returncode == 0, (name, first.stderr)
+    assert first.stdout.count(marker) == count, name
+    assert run(first.stdout).stdout == first.stdout, name
+
+
+def each(pattern):
+    return "".join(pattern.format(i * 7919 % N) for i in range(N))
+
+
+def array(kind, items):
+    return f"<rdf:{kind}>{items}</rdf:{kind}>"
+
+
+check("properties", sidecar(each("<e:p{0}>v</e:p{0}>")), b">v<", N)
+check("attributes", sidecar("", each(" e:p{0}='v'")), b">v<", N)
+check("namespaces", sidecar("", each(" xmlns:n{0}='urn:{0}' n{0}:p='v'")), b">v<", N)
+
+bag = array("Bag", each("<rdf:li e:a='v' e:b='{0}'/>"))
+check("unordered array", sidecar(f"<e:a>{bag}</e:a>"), b">v<", N)
+
+captions = array("Alt", each("<rdf:li xml:lang='x-{0}'>v</rdf:li>"))
+check("translations", sidecar(f"<e:a>{captions}</e:a>"), b">v<", N)
+
+text = "é &amp; <![CDATA[text]]>\r\n" * (4 * N)
+check("one text", sidecar(f"<e:a>{text}</e:a>"), "é &amp; text\n".encode(), 4 * N)
+
+nested = "v" * (10 * N)
+for _ in range(255):
+    nested = array("Bag", f"<rdf:li>{nested}</rdf:li><rdf:li>w</rdf:li>")
+check("deepest nesting", sidecar(f"<e:a>{nested}</e:a>"), b">w<", 255)
+
+too_deep = run(sidecar("<e:a rdf:parseType='Resource'>" * N + "</e:a>" * N))
+assert too_deep.returncode == 1 and b"nested too deeply" in too_deep.stderr, too_deep.stderr
