@@ -148,3 +148,13 @@ spec fn count_in_node(node: Node, text: Text, tag: Text?) -> Int {
 spec fn count_in_properties(properties: [Property], text: Text, tag: Text?) -> Int {
   properties.sum(property => count_in_node(property.node, text, tag))
 }
+
+// The order in which a sidecar lists its properties leaves no trace.
+pub proof fn property_order_is_ignored(a: [Property], b: [Property]) {
+  require is_permutation(a, b)
+  require every i in 0..a.size {
+    every j in 0..i { a[i].name != a[j].name }
+  }
+
+  claim sort_properties(a) == sort_properties(b)
+}
