@@ -5,6 +5,9 @@
   first. Two such files that begin with different languages therefore don't match.
 - **Does the order of the other translations matter?** We take it that it doesn't, and sort them by
   language tag. If an archive uses that order to rank them, it is lost.
+- **Is a structure's `rdf:type` a field or a qualifier?** RDF reads a typed node as a field, and XMP
+  as a qualifier. We treat all three spellings as one, and write a field. It stays a qualifier on
+  any other value, or on a structure that has that field already.
 - **Does "rewrites" mean in place?** We print the result, and only replace a file that `--output`
   names.
 
@@ -16,3 +19,24 @@
 5. Every translation of a caption stays with its language tag, and the default comes first.
 6. What the tool can't represent, it refuses, and tells me the line and column.
 7. A refusal or a failed save never damages a file.
+
+## Other rules that a user would notice
+- No schema is applied. `True` and `true`, two forms of a date, a text and a URI, or a text and an
+  array of one text are different values. Unicode isn't normalized, and white space isn't trimmed.
+- Namespace URIs are compared exactly. Adding an unfamiliar one can renumber the `nsN` prefixes.
+- Translations that share a tag are all kept, in the order that they had.
+- An empty `xml:lang`, or one that isn't only letters, digits and hyphens, is kept as it was written.
+- `xml:lang` belongs to the property or item that has it, and isn't inherited. On `rdf:value` it
+  moves to the property. On `rdf:RDF`, `rdf:Description` or an array's own element, it's refused.
+- The `x:xmpmeta` wrapper is optional. The early `x:xapmeta`, and `about` with no namespace, are
+  accepted. A wrapper's attributes other than the toolkit's name are refused.
+- Descriptions are merged. An empty or missing `rdf:about` agrees with any other, and two different
+  ones are refused.
+- A property, field or qualifier that's given twice is refused, even with the same value.
+- RDF that XMP leaves out is refused: `rdf:ID`, `rdf:nodeID`, `rdf:datatype`, `rdf:_1`, a `parseType`
+  other than `Resource`, a typed node at the top level, and qualifiers inside `rdf:value`. So are a
+  name with no namespace, text among elements, `xml:base` and `xml:space`.
+- A DOCTYPE, XML 1.1 and any declared encoding but UTF-8 are refused. A byte-order mark is accepted.
+- Values that are nested more than 256 deep are refused, so that the stack can't run out.
+- Only the first problem is reported. Its column counts characters, and a tab is one.
+- `--output` takes no lock, so an edit that another program saves during a run in place is lost.
