@@ -41,15 +41,14 @@ NOTES.md has the finer rules.
 
 ## What's proved, checked and tested
 
-**Proved,** of the step that puts a sidecar in order once it has been read:
-- No text or URI is lost, repeated or parted from its language tag, at any depth.
-- Sorting only rearranges the properties or the items that it's given, and the order in which
-  properties were listed makes no difference.
-- An ordered array keeps its order.
-- An alternative array begins with its first `x-default` item, or else with the item that it began
-  with.
-
-It's also proved that the command only saves or prints a result once the sidecar has been accepted.
+**Proved:**
+- Once a sidecar has been read, putting it in order loses no text or URI, repeats none, and parts
+  none from its language tag, at any depth.
+- Sorting a list of properties only rearranges them, and gives the same list whatever order they
+  came in.
+- Sorting an array only rearranges its items. An ordered array stays as it was. An alternative array
+  begins with its first `x-default` item, or else with the item that it began with.
+- The command only saves or prints a result once the sidecar has been accepted.
 
 **Checked on every run:** the result is read back, and has to say exactly what the input was read to
 say, so a second pass changes nothing. If it didn't, the program would stop with exit code 101
@@ -58,7 +57,8 @@ before it wrote anything.
 **Only tested:**
 - Reading XML and RDF correctly, and each refusal and its location. Damaged files are also compared
   with expat, another XML parser.
-- That equivalent spellings give identical bytes, and that each value stays under its own property.
-  Generated sidecars are spelled in random ways, and compared with a slow model.
+- That equivalent spellings give identical bytes, that every nested list goes through those sorts,
+  and that each value stays under its own property. Generated sidecars are spelled in random ways,
+  and compared with a slow model.
 - That a save leaves the old file or the new one, under simulated kills, power cuts and disk faults.
 - Size. The whole file is held in memory. One with 100,000 properties takes about a second.
