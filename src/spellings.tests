@@ -117,7 +117,10 @@ fn Speller.node(edit self, node: Node) -> Parts {
   }
 
   if node.language is some(tag) {
-    parts.attributes.push(@attribute("xml:lang", pick(edit @rng, [tag, tag.upper_ascii()])))
+    // Case has no meaning in a language tag, but what isn't one has only one spelling.
+    is_tag = tag.bytes.all(byte => byte is 'a'..='z' | 'A'..='Z' | '0'..='9' | '-')
+    written = if is_tag and flip(edit @rng) { tag.upper_ascii() } else { tag }
+    parts.attributes.push(@attribute("xml:lang", written))
   }
 
   parts
