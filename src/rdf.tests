@@ -61,6 +61,14 @@ test "what isn't an XMP packet is refused" {
   expect refusal(rdf_of(" stray")) == "2:2: this <rdf:RDF> can't hold text"
 }
 
+test "an attribute of rdf:RDF or of an array is refused, since nothing could inherit it" {
+  name = each("xml:lang", "xml:base", "xml:space")
+  expect refusal("<RDF xmlns='{rdf_namespace}'\n {name}='en'/>")
+    == "2:2: XMP can't represent {name} on this <RDF>"
+  expect refusal_of("<e:a><rdf:Alt {name}='en'/></e:a>")
+    == "3:15: XMP can't represent {name} on this <rdf:Alt>"
+}
+
 test "a property that XMP can't hold is refused" {
   expect refusal(rdf_of("<rdf:Description e:a=''/>\n<rdf:Description e:a=''/>"))
     == "3:18: e:a is given twice"
