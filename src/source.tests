@@ -1,5 +1,6 @@
 expect decode("\u{FEFF}a\r\nb\rc\n\r") == "a\nb\nc\n\n"
 expect decode("") == ""
+expect decode("\u{FEFF}\u{FEFF}a\u{FEFF}") == "\u{FEFF}a\u{FEFF}"
 expect decode("\té\u{FFFD}\u{1F4F7}") == "\té\u{FFFD}\u{1F4F7}"
 
 test "bytes that aren't UTF-8 are refused where they start" {

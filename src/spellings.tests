@@ -5,7 +5,18 @@ import ./model { ArrayKind, Node, Packet, Property, Value }
 import ./names { Name }
 
 // The vocabulary is small, so that items often tie or barely differ.
-const texts: [Str] = ["", "a", "b", " a ", "\n", "é<&>]]>", "\"'\t\r\n\u{1F4F7}"]
+const texts: [Str] = [
+  "",
+  "a",
+  "A",
+  "b",
+  " a ",
+  "\n",
+  "é<&>]]>",
+  "\"'\t\r\n\u{1F4F7}",
+  "\u{FEFF}\u{85}\u{A0}\u{2028}",
+]
+
 const tags: [Str] = ["x-default", "de", "en-GB", "zh-Hant"]
 const namespaces: [Str] = ["http://purl.org/dc/elements/1.1/", "urn:a", "urn:b?c&d"]
 const locals: [Str] = ["value", "né"]
