@@ -123,10 +123,13 @@ expect body_of(array_of("Seq", [])) == "<ns1:a>\n  <rdf:Seq/>\n</ns1:a>"
 const lookalikes: [Str] = [
   "<rdf:li/>",
   "<rdf:li>a</rdf:li>",
+  "<rdf:li>A</rdf:li>",
+  "<rdf:li>a </rdf:li>",
   "<rdf:li xml:lang=''>a</rdf:li>",
   "<rdf:li xml:lang='en'>a</rdf:li>",
   "<rdf:li xml:lang='fr'>a</rdf:li>",
   "<rdf:li rdf:resource='a'/>",
+  "<rdf:li rdf:resource='A'/>",
   "<rdf:li rdf:value='a' e:q='1'/>",
   "<rdf:li rdf:value='a' e:q='2'/>",
   "<rdf:li rdf:parseType='Resource'/>",

@@ -1,4 +1,6 @@
 // Puts whatever has no order of its own into the canonical one.
+part proofs/sort_keys
+
 import ./language { default_tag }
 import ./model { ArrayKind, Node, Packet, Property, Value }
 
@@ -56,6 +58,7 @@ fn sort_properties(take properties: List<Property>) -> List<Property> {
 fn sort_items(kind: ArrayKind, take items: List<Node>) -> List<Node> {
   claim is_permutation(result, old items)
   claim if kind == :ordered { result == old items }
+  claim if kind == :unordered { result.sorted((a, b) => node_words(a) < node_words(b)) }
 
   // A caption's default is the first version that's tagged x-default, or else the first of all.
   claim if kind == :alternative and result.size > 0 {
@@ -91,47 +94,53 @@ fn is_translation(item: Node) -> Bool {
 }
 
 // Spells out all of an arranged node, so that only equal nodes tie. Texts sort by code point.
-fn sort_key(node: Node) -> Text {
-  var key = ""
+fn sort_key(node: Node) -> List<Str> {
+  claim result == node_words(node)
+
+  var key = List<Str>()
   add_node(edit key, node)
   key
 }
 
-fn add_node(edit key: Text, node: Node) {
+// An empty word ends a list, so no item or property begins with one.
+fn add_node(edit key: List<Str>, node: Node) {
+  from node
+  claim key == old key + node_words(node)
+
   match node.value {
-    :text(text) => add_words(edit key, ["text", text])
-    :uri(uri) => add_words(edit key, ["uri", uri])
+    :text(text) => key.extend(["text", text])
+    :uri(uri) => key.extend(["uri", uri])
     :structure(fields) => {
-      add_words(edit key, ["structure"])
+      key.push("structure")
       add_properties(edit key, fields)
     }
     :array(kind, items) => {
-      add_words(edit key, ["array", kind.element])
-      for item in items { add_node(edit key, item) }
-      add_words(edit key, [""])
+      key.extend(["array", kind.element])
+      spec start = key
+      for at, item in items {
+        invariant key == start + items[..at].flat_map(each => node_words(each))
+
+        add_node(edit key, item)
+      }
+
+      key.push("")
     }
   }
 
-  add_words(edit key, [if node.language is some(tag) { "in {tag}" } else { "" }])
+  if node.language is some(tag) { key.extend(["in", tag]) } else { key.push("") }
   add_properties(edit key, node.qualifiers)
 }
 
-// An empty word ends a list, as no namespace is empty.
-fn add_properties(edit key: Text, properties: [Property]) {
+fn add_properties(edit key: List<Str>, properties: [Property]) {
+  from properties
+  claim key == old key + properties_words(properties)
+
   for property in properties {
-    add_words(edit key, [property.name.namespace, property.name.local])
+    key.extend(["property", property.name.namespace, property.name.local])
     add_node(edit key, property.node)
   }
 
-  add_words(edit key, [""])
-}
-
-// XML can't hold a NUL, so none is inside a word.
-fn add_words(edit key: Text, words: [Str]) {
-  for word in words {
-    key.add(word)
-    key.push('\0')
-  }
+  key.push("")
 }
 
 // Counts the values, at any depth, that are this text or URI and have this language tag.
