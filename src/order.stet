@@ -1,10 +1,13 @@
 // Puts whatever has no order of its own into the canonical one.
-part proofs/sort_keys
+part proofs/canonical, proofs/sort_keys
 
 import ./language { default_tag }
+import ./meaning { are_translations, default_at }
 import ./model { ArrayKind, Node, Packet, Property, Value }
+import ./proofs/stable_sort { sorted_by_key }
 
 pub fn arrange(packet: Packet) -> Packet {
+  claim result == canonical(packet)
   claim result.about == packet.about
   claim every text: Text, tag: Text? {
     count_in_properties(result.properties, text, tag)
@@ -15,17 +18,19 @@ pub fn arrange(packet: Packet) -> Packet {
 }
 
 fn arrange_properties(properties: [Property]) -> List<Property> {
+  claim result == canonical_properties(properties)
   claim every text: Text, tag: Text? {
     count_in_properties(result, text, tag) == count_in_properties(properties, text, tag)
   }
 
-  sort_properties(properties.map(each => Property {
-    name: each.name,
-    node: arrange_node(each.node),
-  }))
+  arranged = properties.map(each => Property { name: each.name, node: arrange_node(each.node) })
+  prove every i in 0..properties.size { arranged[i] == canonical_property(properties[i]) }
+  prove arranged == properties.map(property => canonical_property(property))
+  sort_properties(arranged)
 }
 
 fn arrange_node(node: Node) -> Node {
+  claim result == canonical_node(node)
   claim result.language == node.language
   claim if node.value is :text(_) | :uri(_) { result.value == node.value }
   claim if node.value is :array(:ordered, items) {
@@ -41,21 +46,35 @@ fn arrange_node(node: Node) -> Node {
   value: Value = match node.value {
     :text(_) | :uri(_) => node.value
     :structure(fields) => :structure(arrange_properties(fields))
-    :array(kind, items) => :array(kind, sort_items(kind, items.map(item => arrange_node(item))))
+    :array(kind, items) => {
+      arranged = items.map(item => arrange_node(item))
+      prove every i in 0..items.size { arranged[i] == canonical_node(items[i]) }
+      prove arranged == items.map(item => canonical_node(item))
+      sorted = sort_items(kind, arranged)
+      prove every text: Text, tag: Text? {
+        sorted.sum(item => count_in_node(item, text, tag))
+          == items.sum(item => count_in_node(item, text, tag))
+      }
+
+      :array(kind, sorted)
+    }
   }
 
   Node { value, language: node.language, qualifiers: arrange_properties(node.qualifiers) }
 }
 
 fn sort_properties(take properties: List<Property>) -> List<Property> {
+  claim result == by_name(old properties)
   claim is_permutation(result, old properties)
   claim every i in 1..result.size { result[i - 1].name <= result[i].name }
 
   properties.sort_by(property => property.name)
+  proof stable_sort.any_stable_sort_agrees(properties, old properties, property => property.name)
   properties
 }
 
 fn sort_items(kind: ArrayKind, take items: List<Node>) -> List<Node> {
+  claim result == in_order(kind, old items)
   claim is_permutation(result, old items)
   claim if kind == :ordered { result == old items }
   claim if kind == :unordered { result.sorted((a, b) => node_words(a) < node_words(b)) }
@@ -66,7 +85,7 @@ fn sort_items(kind: ArrayKind, take items: List<Node>) -> List<Node> {
   }
 
   match kind {
-    :unordered => items.sort_by(item => sort_key(item))
+    :unordered => sort_unordered(edit items)
     :ordered => {}
     :alternative => sort_alternatives(edit items)
   }
@@ -74,16 +93,33 @@ fn sort_items(kind: ArrayKind, take items: List<Node>) -> List<Node> {
   items
 }
 
+fn sort_unordered(edit items: List<Node>) {
+  claim items == in_order(:unordered, old items)
+
+  items.sort_by(item => sort_key(item))
+  proof stable_sort.any_stable_sort_agrees(items, old items, item => node_words(item))
+}
+
 // The first alternative is the default, so only one that's tagged as such may take its place.
 fn sort_alternatives(edit items: List<Node>) {
+  claim items == default_first(old items)
+
   if items.find_where(item => is_default(item)) is some(at) {
     item = items.remove(at)
     items.insert(0, item)
   }
 
+  prove if items.size > 0 {
+    items == [(old items)[default_at(old items)]] + (old items).without(default_at(old items))
+  }
+
+  prove are_translations(items) == are_translations(old items)
+
   // A reader picks a translation by its tag, but other alternatives may be in order of preference.
   if items.size > 1 and items.all(item => is_translation(item)) {
+    spec others = items[1..]
     items[1..].sort_by(item => item.language else "")
+    proof stable_sort.any_stable_sort_agrees(items[1..], others, item => item.language else "")
   }
 }
 
