@@ -1,10 +1,15 @@
 // Puts whatever has no order of its own into the canonical one.
-part proofs/canonical, proofs/sort_keys
+part proofs/canonical, proofs/one_form, proofs/sort_keys
 
 import ./language { default_tag }
-import ./meaning { are_translations, default_at }
+import ./meaning {
+  are_translations, copies_of, default_at, items_weight, named, properties_weight,
+  same_alternatives, same_items, same_node, same_properties, same_sequence, say_the_same, tagged,
+  weight,
+}
 import ./model { ArrayKind, Node, Packet, Property, Value }
-import ./proofs/stable_sort { sorted_by_key }
+import ./names { Name }
+import ./proofs/stable_sort { sorted_by_key, with_key }
 
 pub fn arrange(packet: Packet) -> Packet {
   claim result == canonical(packet)

@@ -116,3 +116,77 @@ pub proof fn ties_keep_their_order<T: Exact, K: Exact + Ordered>(
     filter_join(items[..items.size - 1], [last], item => key(item) == tie)
   }
 }
+
+// Two lists sort the same if they have the same items for each key, in the same order.
+pub proof fn ties_decide<T: Exact, K: Exact + Ordered>(a: [T], b: [T], key: fn(T) -> K) {
+  claim identical(sorted_by_key(a, key), sorted_by_key(b, key)) == every item in a + b {
+    identical(with_key(a, key, key(item)), with_key(b, key, key(item)))
+  }
+
+  spec (x, y) = (sorted_by_key(a, key), sorted_by_key(b, key))
+  prove every item in a + b {
+    identical(with_key(x, key, key(item)), with_key(a, key, key(item)))
+      and identical(with_key(y, key, key(item)), with_key(b, key, key(item)))
+  } by {
+    ties_keep_their_order(a, key, key(item))
+    ties_keep_their_order(b, key, key(item))
+  }
+
+  if every item in a + b {
+    identical(with_key(a, key, key(item)), with_key(b, key, key(item)))
+  } {
+    is_in_order(a, key)
+    is_in_order(b, key)
+    permutation_has_same_items(x + y, a + b)
+    sorted_lists_agree(x, y, key)
+  }
+}
+
+pub spec fn with_key<T: Exact, K: Exact + Ordered>(items: [T], key: fn(T) -> K, tie: K) -> [T] {
+  items.filter(item => key(item) == tie)
+}
+
+proof fn sorted_lists_agree<T: Exact, K: Exact + Ordered>(a: [T], b: [T], key: fn(T) -> K) {
+  require a.sorted((x, y) => key(x) < key(y)), b.sorted((x, y) => key(x) < key(y))
+  require every item in a + b {
+    identical(with_key(a, key, key(item)), with_key(b, key, key(item)))
+  }
+
+  claim identical(a, b)
+
+  if a.size > 0 {
+    prove identical(with_key(a, key, key((a + b)[0])), with_key(b, key, key(a[0])))
+    first_with_key(a, key, key(a[0]))
+    prove any item in b { key(item) == key(a[0]) }
+  }
+
+  if b.size > 0 {
+    prove identical(with_key(a, key, key((a + b)[a.size])), with_key(b, key, key(b[0])))
+    first_with_key(b, key, key(b[0]))
+    prove any item in a { key(item) == key(b[0]) }
+  }
+
+  if a.size > 0 and b.size > 0 {
+    prove key(a[0]) == key(b[0])
+    prove identical(a[0], b[0])
+    prove every item in a[1..] + b[1..] {
+      identical(with_key(a[1..], key, key(item)), with_key(b[1..], key, key(item)))
+    } by {
+      prove identical(with_key(a, key, key(item)), with_key(b, key, key(item)))
+      first_with_key(a, key, key(item))
+      first_with_key(b, key, key(item))
+    }
+
+    sorted_lists_agree(a[1..], b[1..], key)
+  }
+}
+
+proof fn first_with_key<T: Exact, K: Exact + Ordered>(items: [T], key: fn(T) -> K, tie: K) {
+  require items.size > 0
+  claim identical(
+    with_key(items, key, tie),
+    (if key(items[0]) == tie { items[..1] } else { [] }) + with_key(items[1..], key, tie),
+  )
+
+  filter_join(items[..1], items[1..], item => key(item) == tie)
+}
