@@ -88,6 +88,22 @@ pub spec fn default_at(items: [Node]) -> Int {
   items.find_where(item => item.language == "x-default") else 0
 }
 
+// Every alternative array, at any depth, begins with its default.
+pub spec fn defaults_are_first(properties: [Property]) -> Bool {
+  every property in properties { default_is_first(property.node) }
+}
+
+pub spec fn default_is_first(node: Node) -> Bool {
+  defaults_are_first(node.qualifiers) and match node.value {
+    :text(_) | :uri(_) => true
+    :structure(fields) => defaults_are_first(fields)
+    :array(kind, items) => {
+      (kind != :alternative or default_at(items) == 0)
+        and every item in items { default_is_first(item) }
+    }
+  }
+}
+
 pub spec fn are_translations(items: [Node]) -> Bool {
   every item in items {
     item.value is :text(_) and item.language is some(tag) and tag != ""
@@ -114,6 +130,7 @@ pub spec fn items_weight(items: [Node]) -> Int {
 
 pub spec fn properties_weight(properties: [Property]) -> Int {
   claim result >= 1
+  claim every property in properties { weight(property.node) < result }
 
   1 + properties.sum(property => weight(property.node))
 }

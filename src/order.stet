@@ -1,11 +1,11 @@
 // Puts whatever has no order of its own into the canonical one.
-part proofs/canonical, proofs/one_form, proofs/sort_keys
+part proofs/canonical, proofs/one_form, proofs/settled, proofs/sort_keys
 
 import ./language { default_tag }
 import ./meaning {
-  are_translations, copies_of, default_at, items_weight, named, properties_weight,
-  same_alternatives, same_items, same_node, same_properties, same_sequence, say_the_same, tagged,
-  weight,
+  are_translations, copies_of, default_at, default_is_first, defaults_are_first, items_weight,
+  named, properties_weight, same_alternatives, same_items, same_node, same_properties,
+  same_sequence, say_the_same, tagged, weight,
 }
 import ./model { ArrayKind, Node, Packet, Property, Value }
 import ./names { Name }
@@ -13,12 +13,16 @@ import ./proofs/stable_sort { sorted_by_key, with_key }
 
 pub fn arrange(packet: Packet) -> Packet {
   claim result == canonical(packet)
+  claim say_the_same(packet, result)
+  claim defaults_are_first(result.properties)
   claim result.about == packet.about
   claim every text: Text, tag: Text? {
     count_in_properties(result.properties, text, tag)
       == count_in_properties(packet.properties, text, tag)
   }
 
+  proof canonical_is_settled(packet)
+  proof one_form_for_each_meaning(packet, canonical(packet))
   Packet { about: packet.about, properties: arrange_properties(packet.properties) }
 }
 

@@ -190,3 +190,16 @@ proof fn first_with_key<T: Exact, K: Exact + Ordered>(items: [T], key: fn(T) -> 
 
   filter_join(items[..1], items[1..], item => key(item) == tie)
 }
+
+pub proof fn sorting_twice<T: Exact, K: Exact + Ordered>(items: [T], key: fn(T) -> K) {
+  spec once = sorted_by_key(items, key)
+  claim identical(sorted_by_key(once, key), once)
+
+  prove every item in once + items {
+    identical(with_key(once, key, key(item)), with_key(items, key, key(item)))
+  } by {
+    ties_keep_their_order(items, key, key(item))
+  }
+
+  ties_decide(once, items, key)
+}
