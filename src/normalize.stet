@@ -1,5 +1,6 @@
 // The whole job, from a sidecar's bytes to its canonical form. It uses no ports.
 import ./layout
+import ./meaning { defaults_are_first, say_the_same }
 import ./model { Packet }
 import ./order
 import ./rdf
@@ -8,23 +9,46 @@ import ./source
 // Fails with a `source.Refusal`.
 pub fn normalize(sidecar: [u8]) -> Text {
   claim succeeds == (read_sidecar(sidecar) succeeds)
-  claim if succeeds { read_sidecar(result) == read_sidecar(sidecar) }
+  claim if succeeds {
+    read_sidecar(result) == order.canonical(read_sidecar(sidecar))
+  }
 
-  packet = read_sidecar(sidecar)
+  claim if succeeds { say_the_same(read_sidecar(sidecar), read_sidecar(result)) }
+  claim if succeeds { defaults_are_first(read_sidecar(result).properties) }
+
+  packet = order.arrange(read_sidecar(sidecar))
   output = layout.write(packet)
 
   // The result may replace the only copy, so a bug in the layout must stop the program here.
+  // Careful: to arrange what's read back would hide a layout that writes things out of order.
   reread = read_sidecar(output) catch _ { panic("the canonical form can't be read back") }
   if reread != packet { panic("the canonical form reads back as something else") }
   output
 }
 
-// Returns what a sidecar says, in the canonical order.
+// Returns what a sidecar says, in the order that it was written.
 fn read_sidecar(sidecar: [u8]) -> Packet {
   text = source.decode(sidecar)
-  order.arrange(rdf.parse(text) catch problem { fail problem.locate(text) })
+  rdf.parse(text) catch problem { fail problem.locate(text) }
 }
 
 pub proof fn a_second_pass_changes_nothing(sidecar: [u8]) {
-  claim if normalize(sidecar) returns once { normalize(once) == once }
+  claim if normalize(sidecar) returns once { read_sidecar(once) succeeds }
+
+  // The second pass has to sort too, and no proof can promise it the memory for that.
+  claim if normalize(sidecar) returns once and order.arrange(read_sidecar(once)) returns _ {
+    normalize(once) == once
+  }
+
+  if read_sidecar(sidecar) returns packet { order.canonical_is_settled(packet) }
+}
+
+pub proof fn results_match_if_and_only_if_sidecars_say_the_same(a: [u8], b: [u8]) {
+  claim if normalize(a) returns from_a and normalize(b) returns from_b {
+    (from_a == from_b) == say_the_same(read_sidecar(a), read_sidecar(b))
+  }
+
+  if read_sidecar(a) returns packet_a and read_sidecar(b) returns packet_b {
+    order.one_form_for_each_meaning(packet_a, packet_b)
+  }
 }
