@@ -18,9 +18,27 @@ const exit_unreadable: u8 = 2
 const exit_unwritable: u8 = 3
 
 fn read_input(file: cli.FileOrDash?) -> List<u8> {
+  claim before io.reader_or_stdin(path) { identical(path, file?.path()) }
+  claim if succeeds {
+    any io.Reader.read_all(_, _) returned bytes { result == bytes }
+  }
+
   reader = io.reader_or_stdin(file?.path())
   reader.read_all()
 }
+
+fn write_output(file: cli.FileOrDash?, text: Str) {
+  claim before io.save_or_print(path, _) { identical(path, file?.path()) }
+  claim before add_piece(_, piece) { piece == text.bytes }
+  claim add_piece.calls.size <= 1
+  claim if succeeds { add_piece returned _ }
+  claim if succeeds and file is none { io.printed() == text.bytes }
+
+  io.save_or_print(file?.path(), add => add_piece(add, text))
+}
+
+// A claim can't name a callback's calls, so they go through here.
+fn add_piece(add: fn([u8]) fails io.Error, piece: [u8]) { add(piece) }
 
 // Words a refusal as compilers do, so that an editor can jump to the place.
 fn describe(refusal: source.Refusal, file: cli.FileOrDash?) -> Text {
@@ -38,13 +56,34 @@ fn main() -> u8 {
   claim before io.save_or_print(_, _) { normalize returned _ }
   claim never uses files except [files.read, io.save_or_print]
 
+  // What's written is the normalized input, and it goes where the command line says.
+  claim before read_input(file) {
+    any cli.read<Options>(_, _, _, _, _) returned options { file == options.file }
+  }
+
+  claim before normalize(sidecar) {
+    any read_input(_) returned input { sidecar == input }
+  }
+
+  claim before write_output(file, text) {
+    (any normalize(_) returned output { text == output })
+      and any cli.read<Options>(_, _, _, _, _) returned options { file == options.output }
+  }
+
+  claim never uses io.save_or_print except [write_output]
+  claim never uses Stdout except [write_output, cli.read, cli.report]
+  claim write_output.calls.size <= 1
+
+  // cli.report only returns 0 when it has printed the help.
+  claim if result == 0 { write_output returned _ or cli.report called }
+
   options = cli.read<Options>("xmpnorm") catch e { return cli.report(e) }
   input = read_input(options.file) catch e { return report(exit_unreadable, "{e}") }
   output = normalize(input) catch refusal {
     return report(exit_refused, describe(refusal, options.file))
   }
 
-  io.save_or_print(options.output?.path(), add => add(output)) catch e {
+  write_output(options.output, output) catch e {
     return report(exit_unwritable, "couldn't write the result: {e}")
   }
 

@@ -33,6 +33,14 @@ test "a refusal names the file, line and column, and prints no result" with scen
   })
 }
 
+test "a refusal can't send control characters to the terminal" with scenarios {
+  with_tool(() => {
+    result = run_command("", input: sidecar_of("<e:a rdf:parseType='&#10;&#x9B;'/>"))
+    expect result.exit_code == 1 and result.stderr.starts_with("xmpnorm: <stdin>:3:6: ")
+    expect result.stderr.lines().size == 1 and not result.stderr.contains("\u{9B}")
+  })
+}
+
 test "a missing file or a wrong option exits with 2" with scenarios {
   with_tool(() => {
     expect run_command("x")
@@ -59,6 +67,15 @@ test "--output saves to a new file, or in place" with scenarios {
   })
 }
 
+test "standard input can be saved, and an output of - is printed" with scenarios {
+  with_tool(() => {
+    expect run_command("-o out.xmp", input: sidecar) == CommandResult {}
+    expect read_file("out.xmp") == canonical
+    expect run_command("in.xmp -o -") == CommandResult { stdout: canonical }
+    expect read_file("in.xmp") == sidecar and read_file("-") is none
+  })
+}
+
 test "a refusal leaves the output file as it was" with scenarios {
   with_tool(() => {
     expect run_command("bad.xmp -o in.xmp").exit_code == 1 and read_file("in.xmp") == sidecar
@@ -78,6 +95,10 @@ test "a result that can't be saved exits with 3" with scenarios {
 test "whatever fails during a save in place, the file is the old one or the new one"
     with scenarios {
   with_tool(() => check_all_or_nothing("in.xmp -o in.xmp"))
+}
+
+test "whatever fails during a save to another file, that is whole or as it was" with scenarios {
+  with_tool(() => check_all_or_nothing(each("in.xmp -o new.xmp", "in.xmp -o bad.xmp")))
 }
 
 test "two runs at once act as if one ran after the other" with scenarios {

@@ -44,6 +44,11 @@ test ! -s out
 expect_exit 2 "$PROGRAM" missing
 expect_text err 'no such file or folder'
 
+if [ -w /dev/full ]; then
+  expect_exit 3 sh -c '"$PROGRAM" in.xmp > /dev/full'
+  expect_text err "couldn't write the result"
+fi
+
 expect_exit 0 "$PROGRAM" --help
 expect_text out usage
 
