@@ -5,9 +5,17 @@ pub const default_tag = "x-default"
 
 // Returns the tag in its customary case, as in zh-Hant-TW. What isn't a tag is left as it is.
 pub fn canonical_case(tag: Str) -> Text {
+  claim without_case(result) == without_case(tag)
+
   if not tag.bytes.all(byte => byte.is_letter() or byte.is_digit() or byte == '-') { return tag }
   var subtags = List<Text>(), is_extension = false
   for subtag in tag.split('-') {
+    invariant subtags.size + _rest.remaining().size == tag.parts('-').size
+    invariant _rest.remaining() == tag.parts('-')[subtags.size..]
+    invariant every i in 0..subtags.size {
+      without_case(subtags[i]) == without_case(tag.parts('-')[i])
+    }
+
     lower = subtag.lower_ascii()
     is_extension = is_extension or subtag.size == 1
     subtags.push(match subtag.size {
@@ -17,7 +25,18 @@ pub fn canonical_case(tag: Str) -> Text {
     })
   }
 
+  proof joining_keeps_letters(subtags.map(subtag => subtag.bytes), tag.parts('-'))
+  proof parts_rejoin(tag, tag.parts('-'), "-")
   subtags.join("-")
+}
+
+pub spec fn without_case(tag: [u8]) -> [u8] { tag.map(byte => byte.lower_ascii()) }
+
+proof fn joining_keeps_letters(a: [[u8]], b: [[u8]]) {
+  require a.size == b.size, every i in 0..a.size { without_case(a[i]) == without_case(b[i]) }
+  claim without_case(a.join(['-'])) == without_case(b.join(['-']))
+
+  if a.size > 1 { joining_keeps_letters(a[..a.size - 1], b[..b.size - 1]) }
 }
 
 expect canonical_case("EN-gb") == "en-GB"
