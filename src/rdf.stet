@@ -4,6 +4,10 @@ import ./elements { Attribute, Element }
 import ./language
 import ./model { ArrayKind, Node, Packet, Property }
 import ./names { Name, meta_namespace, rdf_namespace, xml_namespace }
+import ./proofs/pieces {
+  Piece, in_attribute, in_attributes, in_content, in_element, in_node, in_packet, in_properties,
+  in_subject, is_kept, is_xml_lang,
+}
 import ./source { Problem, problem }
 
 // How deeply values may nest, since each level takes stack. It counts values and not elements, so
@@ -15,6 +19,12 @@ pub const max_nesting = 256
 const max_element_levels = 3 + 4 * max_nesting + 1
 
 pub fn parse(text: Str) -> Packet {
+  claim if succeeds {
+    elements.parse(text, max_element_levels) returns root and every piece: Piece {
+      is_kept(piece, in_element(root, piece), in_packet(result, piece))
+    }
+  }
+
   root = elements.parse(text, max_element_levels)
   if not is_wrapper(root.name) { return read_packet(root) }
 
@@ -35,16 +45,42 @@ fn is_toolkit(name: Name) -> Bool {
 }
 
 fn read_packet(rdf: Element) -> Packet {
+  claim every piece: Piece {
+    if succeeds {
+      is_kept(piece, in_element(rdf, piece), in_packet(result, piece))
+    }
+  }
+
   if not rdf.name.is_rdf("RDF") { fail unexpected(rdf, "rdf:RDF") }
   refuse_attributes(rdf)
   refuse_text(rdf)
   var about = "", fields = Fields { depth: 1 }
-  for description in rdf.children {
+  for done, description in rdf.children {
+    invariant fields.depth == 1
+    invariant every piece: Piece {
+      is_kept(
+        piece,
+        rdf.children[..done].sum(child => in_element(child, piece)),
+        in_subject(about, piece) + fields.holds(piece),
+      )
+    }
+
     if not description.name.is_rdf("Description") {
       fail unexpected(description, "rdf:Description")
     }
 
-    for attribute in description.attributes {
+    for at, attribute in description.attributes {
+      invariant fields.depth == 1
+      invariant every each in description.attributes[..at] { not is_xml_lang(each.name) }
+      invariant every piece: Piece {
+        is_kept(
+          piece,
+          rdf.children[..done].sum(child => in_element(child, piece))
+            + in_attributes(description.attributes[..at], piece),
+          in_subject(about, piece) + fields.holds(piece),
+        )
+      }
+
       if not is_about(attribute.name) {
         fields.add_attribute(attribute)
       } else if about.is_empty() {
@@ -67,6 +103,12 @@ fn is_about(name: Name) -> Bool {
 
 // Reads the value of a property element. A packet's own properties have a depth of 1.
 fn read_node(element: Element, depth: Int) -> Node {
+  claim every piece: Piece {
+    if succeeds {
+      is_kept(piece, in_element(element, piece), in_node(result, piece))
+    }
+  }
+
   var node = read_value(element, depth)
   if element.attributes.first_where(each => is_language(each.name)) is some(attribute) {
     tag = language.canonical_case(attribute.value)
@@ -84,7 +126,21 @@ fn is_language(name: Name) -> Bool { name.namespace == xml_namespace and name.lo
 
 // Reads all of a property element but its xml:lang.
 fn read_value(element: Element, depth: Int) -> Node {
+  claim every piece: Piece {
+    if succeeds {
+      is_kept(
+        piece,
+        in_attributes(element.attributes, piece) + in_content(element, piece),
+        in_node(result, piece),
+      )
+    }
+  }
+
   attributes = element.attributes.filter(each => not is_language(each.name))
+  prove every piece: Piece {
+    in_attributes(attributes, piece) == in_attributes(element.attributes, piece)
+  }
+
   var fields = Fields { depth: depth + 1 }
   if attributes.first_where(each => each.name.is_rdf("parseType")) is some(kind) {
     if kind.value != "Resource" {
@@ -102,7 +158,11 @@ fn read_value(element: Element, depth: Int) -> Node {
   } else if attributes.is_empty() {
     return Node { value: :text(element.text) }
   } else {
-    for attribute in attributes {
+    for at, attribute in attributes {
+      invariant every piece: Piece {
+        fields.holds(piece) >= in_attributes(attributes[..at], piece)
+      }
+
       if attribute.name.is_rdf("resource") {
         fields.set_value(Node { value: :uri(attribute.value) }, attribute.offset)
       } else {
@@ -118,6 +178,12 @@ fn read_value(element: Element, depth: Int) -> Node {
 
 // Reads the one element inside a property element.
 fn read_nested(element: Element, depth: Int) -> Node {
+  claim every piece: Piece {
+    if succeeds {
+      is_kept(piece, in_element(element, piece), in_node(result, piece))
+    }
+  }
+
   for kind in ArrayKind.all {
     if element.name.is_rdf(kind.element) {
       return Node { value: :array(kind, read_items(element, depth + 1)) }
@@ -126,16 +192,38 @@ fn read_nested(element: Element, depth: Int) -> Node {
 
   var fields = Fields { depth: depth + 1 }
   if not element.name.is_rdf("Description") { fields.add_type_of(element) }
-  for attribute in element.attributes { fields.add_attribute(attribute) }
+  for at, attribute in element.attributes {
+    invariant every each in element.attributes[..at] { not is_xml_lang(each.name) }
+    invariant every piece: Piece {
+      fields.holds(piece) >= in_attributes(element.attributes[..at], piece)
+    }
+
+    fields.add_attribute(attribute)
+  }
+
   fields.add_children(element)
   fields.into_node()
 }
 
 fn read_items(array: Element, depth: Int) -> List<Node> {
+  claim every piece: Piece {
+    if succeeds {
+      is_kept(piece, in_element(array, piece), result.sum(item => in_node(item, piece)))
+    }
+  }
+
   refuse_attributes(array)
   refuse_text(array)
   var items = List<Node>()
-  for child in array.children {
+  for at, child in array.children {
+    invariant every piece: Piece {
+      is_kept(
+        piece,
+        array.children[..at].sum(each => in_element(each, piece)),
+        items.sum(item => in_node(item, piece)),
+      )
+    }
+
     if not child.name.is_rdf("li") { fail unexpected(child, "rdf:li") }
     check_depth(depth, child.offset)
     items.push(read_node(child, depth))
@@ -152,8 +240,16 @@ type Fields {
   names: Set<Name> = Set(),
   value: Node? = none,
 }
+  // A packet has no place for a value, and a value's own qualifiers would be overwritten.
+  claim if @value is some(node) { @depth != 1 and node.qualifiers.is_empty() }
+
+spec fn Fields.holds(self, piece: Piece) -> Int {
+  in_properties(@properties, piece) + if @value is some(node) { in_node(node, piece) } else { 0 }
+}
 
 fn Fields.into_node(take self) -> Node {
+  claim every piece: Piece { in_node(result, piece) == (old self).holds(piece) }
+
   Fields { properties, value, .. } = take self
   node = value else return Node { value: :structure(properties) }
   with_type_as_field(Node { ..node, qualifiers: properties })
@@ -161,6 +257,8 @@ fn Fields.into_node(take self) -> Node {
 
 // XMP calls a structure's rdf:type a qualifier, and RDF calls it a field. Both become a field.
 fn with_type_as_field(take node: Node) -> Node {
+  claim every piece: Piece { in_node(result, piece) == in_node(old node, piece) }
+
   at = node.qualifiers.find_where(each => each.name.is_rdf("type")) else return node
   if edit node.value is :structure(fields) and not fields.any(each => each.name.is_rdf("type")) {
     fields.push(node.qualifiers.remove(at))
@@ -182,6 +280,13 @@ fn Fields.add_type_of(edit self, element: Element) {
 }
 
 fn Fields.add_attribute(edit self, attribute: Attribute) {
+  claim if succeeds { not is_xml_lang(attribute.name) }
+  claim every piece: Piece {
+    if succeeds {
+      @holds(piece) >= (old self).holds(piece) + in_attribute(attribute, piece)
+    }
+  }
+
   // RDF reads an rdf:type attribute as a URI, and any other as text.
   is_uri = attribute.name.is_rdf("type")
   node = Node { value: if is_uri { :uri(attribute.value) } else { :text(attribute.value) } }
@@ -191,8 +296,24 @@ fn Fields.add_attribute(edit self, attribute: Attribute) {
 }
 
 fn Fields.add_children(edit self, parent: Element) {
+  claim every piece: Piece {
+    if succeeds {
+      is_kept(piece, in_content(parent, piece), @holds(piece) - (old self).holds(piece))
+    }
+  }
+
   refuse_text(parent)
-  for child in parent.children {
+  for at, child in parent.children {
+    invariant every piece: Piece {
+      is_kept(
+        piece,
+        parent.children[..at].sum(each => in_element(each, piece)),
+        @holds(piece) - (old self).holds(piece),
+      )
+    }
+
+    invariant @depth == old @depth
+
     if child.name.is_rdf("value") {
       @set_value(read_node(child, @depth - 1), child.offset)
     } else {
