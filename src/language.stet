@@ -51,3 +51,10 @@ test "only the case changes, and only once" (tag: Text) {
   expect canonical_case(tag).lower_ascii() == tag.lower_ascii()
   expect canonical_case(canonical_case(tag)) == canonical_case(tag)
 }
+
+test "the case that a tag was written in leaves no trace" (picks: List<u8>) {
+  letters = ["a", "z", "x", "Q", "1", "-"]
+  tag = picks.map(pick => letters[pick % 6]).join("")
+  expect canonical_case(tag) == canonical_case(tag.lower_ascii())
+  expect canonical_case(tag) == canonical_case(tag.upper_ascii())
+}

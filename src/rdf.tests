@@ -41,6 +41,32 @@ test "the wrappers and the toolkit's name are left out" {
   expect parse(wrapped) == parse(bare)
 }
 
+test "a name that RDF or XML gives a meaning has none in another namespace" {
+  local = each("about", "lang", "value", "type", "resource", "parseType", "li", "xmptk", "xmlns")
+  plain = property(local, :text("Resource"))
+  expect parse(rdf_of("<rdf:Description e:{local}='Resource'/>"))
+    == Packet { about: "", properties: [plain] }
+  expect properties_of(
+    each(
+      "<e:s e:{local}='Resource'/>",
+      "<e:s><rdf:Description e:{local}='Resource'/></e:s>",
+      "<e:s rdf:parseType='Resource'><e:{local}>Resource</e:{local}></e:s>",
+    )
+  ) == [property("s", :structure([plain]))]
+}
+
+test "an element of another namespace isn't an array, a description or a wrapper" {
+  local = each("Bag", "Seq", "Alt", "Description", "RDF", "xmpmeta")
+  expect properties_of("<e:a><e:{local}/></e:a>") == properties_of("<e:a rdf:type='urn:e{local}'/>")
+  expect refusal("<{local} xmlns='urn:e'>{rdf_of("")}</{local}>")
+    == "1:1: expected rdf:RDF, but found <{local}> in the namespace urn:e"
+}
+
+test "only rdf:about says what a description is about" {
+  expect refusal(rdf_of("<rdf:Description a='u'/>")) == "2:18: a has no namespace"
+  expect refusal(rdf_of("<rdf:Description rdf:ID='u'/>")) == "2:18: XMP can't represent rdf:ID here"
+}
+
 test "all descriptions are about one photograph" {
   about = "<rdf:Description rdf:about='u'/>"
   blank = "<rdf:Description rdf:about=''/>"

@@ -13,7 +13,8 @@ test "bytes that aren't UTF-8 are refused where they start" {
 }
 
 test "UTF-16 and UTF-32 are refused by name" {
-  start: List<u8> = each([0xFF, 0xFE], [0xFE, 0xFF], ['<', 0], [0, '<'], [0, 0, 0, '<'])
+  start: List<u8> =
+    each([0xFF, 0xFE], [0xFE, 0xFF], [0, 0, 0xFE, 0xFF], ['<', 0], [0, '<'], [0, 0, 0, '<'])
   expect decode(start) fails Refusal {
     line: 1,
     column: 1,
