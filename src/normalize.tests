@@ -347,3 +347,40 @@ test "a damaged sidecar is refused at a place inside it, or has a stable form" (
 
   expect normalize(output) == output
 }
+
+// Returns the line and column that an editor shows at the end of this text.
+fn place_after(text: Str) -> (Int, Int) {
+  var line = 1, column = 1, previous = ' '
+  for index, char in text.char_list() {
+    if char == '\r' or (char == '\n' and previous != '\r') {
+      line += 1
+      column = 1
+    } else if char != '\n' and not (index == 0 and char == '\u{FEFF}') {
+      column += 1
+    }
+
+    previous = char
+  }
+
+  (line, column)
+}
+
+test "a mistake in any spelling is refused at exactly its line and column" (seed: u64) {
+  var rng = random.new(seed)
+  input = spellings.spell(spellings.any_packet(edit rng), seed)
+  starts = List
+    .filled_by(input.size, at => at)
+    .filter(at => input.bytes[at..].starts_with("<r:Description "))
+  at = starts[rng.below(starts.size)] + "<r:Description ".size
+
+  // There's one for each stage of reading: bytes, characters, tokens, elements and RDF.
+  mistakes: List<List<u8>> = [[0xFF], [1], concat(["1"]), concat(["z:a='' "]), concat(["r:ID='' "])]
+  for mistake in mistakes {
+    _ = normalize(concat([input[..at], mistake, input[at..]])) catch refusal {
+      expect (refusal.line, refusal.column) == place_after(input[..at])
+      continue
+    }
+
+    panic("the mistake was accepted")
+  }
+}
