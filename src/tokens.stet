@@ -198,6 +198,10 @@ fn read_setting(edit input: Scanner, name: Str) -> RawAttribute? {
   if not (skip_blanks(edit ahead) and ahead.rest.starts_with(name)) { return none }
   setting = read_attribute(edit ahead)
   if setting.name != name { return none }
+  if ahead.text_since(setting.offset).find('&') is some(at) {
+    fail problem(setting.offset + at, "the XML declaration can't hold a reference")
+  }
+
   input = ahead
   setting
 }

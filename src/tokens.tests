@@ -50,6 +50,10 @@ expect after_prolog("<?xml version='1.0' encoding='utf-8' standalone='no' ?><a>"
 expect after_prolog("<?xml-stylesheet x?><!-- - --><?xpacket begin=''?><?p?><a>") == "<a>"
 expect after_prolog("<?xml version='1.1'?>") fails Problem { offset: 6, .. }
 expect after_prolog("<?xml version='1.0' encoding='latin1'?>") fails Problem { offset: 20, .. }
+expect after_prolog("<?xml version='1.0' standalone='1'?>") fails Problem { offset: 20, .. }
+expect after_prolog("<?xml version='1.0' encodings='UTF-8'?>") fails Problem { offset: 20, .. }
+expect after_prolog("<?xml version='&#49;.0'?>") fails Problem { offset: 15, .. }
+expect after_prolog("<?xml version='1.0' encoding='UTF&#45;8'?>") fails Problem { offset: 33, .. }
 expect after_prolog("<!----><?xml version='1.0'?>") fails Problem { offset: 7, .. }
 expect after_prolog("<!-- -- -->") fails Problem { offset: 5, .. }
 expect after_prolog("<!-- a") fails Problem { offset: 0, .. }
