@@ -10,8 +10,9 @@ pub fn canonical_case(tag: Str) -> Text {
   if not tag.bytes.all(byte => byte.is_letter() or byte.is_digit() or byte == '-') { return tag }
   var subtags = List<Text>(), is_extension = false
   for subtag in tag.split('-') {
-    invariant subtags.size + _rest.remaining().size == tag.parts('-').size
     invariant _rest.remaining() == tag.parts('-')[subtags.size..]
+
+    // Each subtag so far differs from the one that was written only by its case.
     invariant every i in 0..subtags.size {
       without_case(subtags[i]) == without_case(tag.parts('-')[i])
     }
@@ -26,7 +27,6 @@ pub fn canonical_case(tag: Str) -> Text {
   }
 
   proof joining_keeps_letters(subtags.map(subtag => subtag.bytes), tag.parts('-'))
-  proof parts_rejoin(tag, tag.parts('-'), "-")
   subtags.join("-")
 }
 

@@ -56,7 +56,6 @@ fn read_packet(rdf: Element) -> Packet {
   refuse_text(rdf)
   var about = "", fields = Fields { depth: 1 }
   for done, description in rdf.children {
-    invariant fields.depth == 1
     invariant every piece: Piece {
       is_kept(
         piece,
@@ -70,7 +69,6 @@ fn read_packet(rdf: Element) -> Packet {
     }
 
     for at, attribute in description.attributes {
-      invariant fields.depth == 1
       invariant every each in description.attributes[..at] { not is_xml_lang(each.name) }
       invariant every piece: Piece {
         is_kept(
@@ -311,8 +309,6 @@ fn Fields.add_children(edit self, parent: Element) {
         @holds(piece) - (old self).holds(piece),
       )
     }
-
-    invariant @depth == old @depth
 
     if child.name.is_rdf("value") {
       @set_value(read_node(child, @depth - 1), child.offset)

@@ -89,7 +89,6 @@ proof fn replacing_gives_line_feeds(bytes: [u8]) {
   if bytes.size > 0 {
     size = if bytes is ['\r', '\n', ..] { 2 } else { 1 }
     replace_step(bytes, "\r\n", "\n")
-    replace_step(bytes.replace("\r\n", "\n"), "\r", "\n")
     replacing_gives_line_feeds(bytes[size..])
   }
 }

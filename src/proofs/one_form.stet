@@ -14,7 +14,9 @@ proof fn node_has_one_form(a: Node, b: Node) {
   claim (canonical_node(a) == canonical_node(b)) == same_node(a, b)
 
   properties_have_one_form(a.qualifiers, b.qualifiers)
+
   if a.value is :structure(fields) and b.value is :structure(others) {
+    // Fields pair off by name, as qualifiers do.
     properties_have_one_form(fields, others)
   }
 
@@ -66,17 +68,6 @@ proof fn nodes_decide(a: [Property], b: [Property], name: Name) {
   claim (with_key(a, property => property.name, name)
       == with_key(b, property => property.name, name))
     == (named(a, name) == named(b, name))
-
-  spec x = with_key(a, property => property.name, name)
-  spec y = with_key(b, property => property.name, name)
-  if named(a, name) == named(b, name) {
-    prove every i in 0..x.size {
-      x[i].name == name
-        and y[i].name == name
-        and x[i].node == named(a, name)[i]
-        and y[i].node == named(b, name)[i]
-    }
-  }
 }
 
 proof fn items_have_one_form(kind: ArrayKind, a: [Node], b: [Node]) {
@@ -100,6 +91,7 @@ proof fn bag_has_one_form(a: [Node], b: [Node]) {
   prove every i in 0..a.size {
     copies_of(a[i], a) == x.count_of(x[i]) and copies_of(a[i], b) == y.count_of(x[i])
   } by {
+    // On each side, the items that say the same as this one are those that have its form.
     copies_are_counted(a[i], a)
     copies_are_counted(a[i], b)
   }
@@ -168,11 +160,6 @@ proof fn choices_are_kept(items: [Node]) {
   claim are_translations(canonical_each(items)) == are_translations(items)
   claim canonical_each(items).without(default_at(items))
     == canonical_each(items.without(default_at(items)))
-
-  prove every i in 0..items.size {
-    canonical_each(items)[i].language == items[i].language
-      and (canonical_each(items)[i].value is :text(_)) == (items[i].value is :text(_))
-  }
 }
 
 proof fn first_and_others_decide(a: [Node], b: [Node]) {
@@ -189,9 +176,6 @@ proof fn first_and_others_decide(a: [Node], b: [Node]) {
 
   prove are_translations(a) == are_translations(default_first(a))
   prove are_translations(b) == are_translations(default_first(b))
-  prove default_first(a)[0] == a[default_at(a)] and default_first(b)[0] == b[default_at(b)]
-  prove default_first(a)[1..] == if are_translations(a) { by_tag(others_a) } else { others_a }
-  prove default_first(b)[1..] == if are_translations(b) { by_tag(others_b) } else { others_b }
 }
 
 proof fn translations_have_one_form(a: [Node], b: [Node]) {

@@ -56,7 +56,6 @@ proof fn items_are_settled(kind: ArrayKind, items: [Node]) {
     node_is_settled(items[i])
   }
 
-  permutation_all(once, unsorted, item => canonical_node(item) == item and default_is_first(item))
   prove canonical_each(once) == once
   stable_sort.sorting_twice(unsorted, item => node_words(item))
   alternatives_are_settled(unsorted)
@@ -69,10 +68,8 @@ proof fn alternatives_are_settled(items: [Node]) {
 
   if items.size > 0 {
     prove once[0] == items[default_at(items)]
-    prove default_at(once) == 0
     prove are_translations(once) == are_translations(items)
     prove once.without(0) == once[1..]
-    first_and_others_decide(once, items)
     stable_sort.sorting_twice(items.without(default_at(items)), item => item.language else "")
   }
 }

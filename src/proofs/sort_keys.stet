@@ -41,8 +41,6 @@ proof fn node_is_spelled_out(a: Node, after_a: [Str], b: Node, after_b: [Str]) {
     b.value,
     language_words(b.language) + rest_b,
   )
-  prove (language_words(a.language) + rest_a)[0] == (language_words(b.language) + rest_b)[0]
-  prove a.language == b.language
   properties_are_spelled_out(a.qualifiers, after_a, b.qualifiers, after_b)
 }
 
@@ -50,14 +48,11 @@ proof fn value_is_spelled_out(a: Value, after_a: [Str], b: Value, after_b: [Str]
   require value_words(a) + after_a == value_words(b) + after_b
   claim a == b and after_a == after_b
 
-  prove value_words(a)[0] == value_words(b)[0]
-
   if a is :structure(fields_a) and b is :structure(fields_b) {
     properties_are_spelled_out(fields_a, after_a, fields_b, after_b)
   }
 
   if a is :array(_, items_a) and b is :array(_, items_b) {
-    prove value_words(a)[1] == value_words(b)[1]
     items_are_spelled_out(items_a, after_a, items_b, after_b)
   }
 }
@@ -87,8 +82,6 @@ proof fn properties_are_spelled_out(a: [Property], after_a: [Str], b: [Property]
   prove if b.size > 0 {
     properties_words(b) == property_words(b[0]) + properties_words(b[1..])
   }
-
-  prove properties_words(a)[0] == properties_words(b)[0]
 
   if a.size > 0 and b.size > 0 {
     prove properties_words(a)[1] == properties_words(b)[1]

@@ -55,14 +55,11 @@ proof fn sources_are_stable<T: Exact, K: Exact + Ordered>(
   spec earlier = items[..items.size - 1]
   spec others = sorted_by_key(earlier, key)
   spec at = place_for(others, items[items.size - 1], key)
-  prove identical(sorted, others[..at] + [items[items.size - 1]] + others[at..])
   if i == at {
     is_in_order(earlier, key)
     prove key(sorted[i]) < key(others[at])
     prove not (key(others[j - 1]) < key(others[at]))
-  } else if j == at {
-    prove sources(earlier, key)[i] < earlier.size
-  } else {
+  } else if j != at {
     sources_are_stable(earlier, key, if i < at { i } else { i - 1 }, if j < at { j } else { j - 1 })
   }
 }
@@ -111,9 +108,6 @@ pub proof fn ties_keep_their_order<T: Exact, K: Exact + Ordered>(
     ties_keep_their_order(items[..items.size - 1], key, tie)
     if key(last) == tie { filter_none(others[at..], item => key(item) == tie) }
     filter_join(others[..at], others[at..], item => key(item) == tie)
-    filter_join(others[..at] + [last], others[at..], item => key(item) == tie)
-    filter_join(others[..at], [last], item => key(item) == tie)
-    filter_join(items[..items.size - 1], [last], item => key(item) == tie)
   }
 }
 
@@ -168,12 +162,10 @@ proof fn sorted_lists_agree<T: Exact, K: Exact + Ordered>(a: [T], b: [T], key: f
 
   if a.size > 0 and b.size > 0 {
     prove key(a[0]) == key(b[0])
-    prove identical(a[0], b[0])
     prove every item in a[1..] + b[1..] {
       identical(with_key(a[1..], key, key(item)), with_key(b[1..], key, key(item)))
     } by {
       prove identical(with_key(a, key, key(item)), with_key(b, key, key(item)))
-      first_with_key(a, key, key(item))
       first_with_key(b, key, key(item))
     }
 
@@ -187,8 +179,6 @@ proof fn first_with_key<T: Exact, K: Exact + Ordered>(items: [T], key: fn(T) -> 
     with_key(items, key, tie),
     (if key(items[0]) == tie { items[..1] } else { [] }) + with_key(items[1..], key, tie),
   )
-
-  filter_join(items[..1], items[1..], item => key(item) == tie)
 }
 
 pub proof fn sorting_twice<T: Exact, K: Exact + Ordered>(items: [T], key: fn(T) -> K) {
