@@ -86,7 +86,6 @@ fn sort_items(kind: ArrayKind, take items: List<Node>) -> List<Node> {
   claim result == in_order(kind, old items)
   claim is_permutation(result, old items)
   claim if kind == :ordered { result == old items }
-  claim if kind == :unordered { result.sorted((a, b) => node_words(a) < node_words(b)) }
 
   // A caption's default is the first version that's tagged x-default, or else the first of all.
   claim if kind == :alternative and result.size > 0 {

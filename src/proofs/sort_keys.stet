@@ -107,15 +107,5 @@ pub proof fn bag_order_is_ignored(a: [Node], b: [Node]) {
   require is_permutation(a, b)
   claim sort_items(:unordered, a) == sort_items(:unordered, b)
 
-  prove every x: Node, y: Node {
-    if node_words(x) == node_words(y) { x == y }
-  } by {
-    node_is_spelled_out(x, [], y, [])
-  }
-
-  permutation_sorted(
-    sort_items(:unordered, a),
-    sort_items(:unordered, b),
-    (x, y) => node_words(x) < node_words(y),
-  )
+  only_the_items_decide(a, b)
 }
