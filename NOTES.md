@@ -38,5 +38,6 @@
   name with no namespace, text among elements, `xml:base` and `xml:space`.
 - A DOCTYPE, XML 1.1 and any declared encoding but UTF-8 are refused. A byte-order mark is accepted.
 - Values that are nested more than 256 deep are refused, so that the stack can't run out.
-- Only the first problem is reported. Its column counts characters, and a tab is one.
+- Only one problem is reported, and one with the encoding or the XML goes before one with the RDF.
+  Its column counts characters, and a tab is one.
 - `--output` takes no lock, so an edit that another program saves during a run in place is lost.

@@ -41,24 +41,45 @@ NOTES.md has the finer rules.
 
 ## What's proved, checked and tested
 
-**Proved:**
-- Once a sidecar has been read, putting it in order loses no text or URI, repeats none, and parts
-  none from its language tag, at any depth.
-- Sorting a list of properties only rearranges them, and gives the same list whatever order they
-  came in.
-- Sorting an array only rearranges its items. An ordered array stays as it was. An alternative array
-  begins with its first `x-default` item, or else with the item that it began with.
-- The command only saves or prints a result once the sidecar has been accepted.
+A sidecar is decoded, read as XML, read as RDF, put in order, laid out and written. The proofs don't
+cover the XML reader or the layout, and they say nothing about a run that panics or runs out of
+memory.
 
-**Checked on every run:** the result is read back, and has to say exactly what the input was read to
-say, so a second pass changes nothing. If it didn't, the program would stop with exit code 101
-before it wrote anything.
+**Proved:**
+- **Decoding.** In a file that's accepted, it drops a leading byte-order mark, turns each line
+  ending into LF, and changes nothing else.
+- **Reading RDF.** Whatever the XML reader found is kept, or else the file is refused: each copy of
+  a text or an attribute's value, each language tag apart from its case, and `rdf:about`. This
+  counts them, and doesn't say where they end up. It leaves out text that's only white space, and
+  attributes named `rdf:parseType`, `x:xmptk` or `x:xaptk`.
+- **Ordering loses nothing.** At any depth, each value stays under its own property with its own
+  language tag and qualifiers. Each array keeps its kind and its items, even if it has none. An
+  ordered array keeps its order, and an alternative array begins with its default.
+- **Ordering leaves no trace.** Two sidecars that have been read are put in the same order if they
+  say the same thing, and only then. So the order of properties, of a Bag's items and of
+  translations with different tags makes no difference, except where it picks the default.
+  src/meaning.stet defines "say the same", and src/proofs/canonical.stet gives the exact order.
+- **The command** writes only once the sidecar has been accepted. What it prints or hands to the
+  save is exactly the normalized input, once, and it goes to the place that the command line names.
+
+**Checked on every run:** the result is read back, and has to be exactly what was to be written, in
+that order. If it weren't, the program would stop with exit code 101 before it wrote anything. It's
+proved that a result which passes this check:
+- reads as saying what its input did, with every default first
+- is accepted by a second pass, which changes nothing
+- has the same bytes as another result if the two inputs read as saying the same, and only then.
+
+The check uses the same reader as the input does, so it can't see a mistake of the reader's.
 
 **Only tested:**
-- Reading XML and RDF correctly, and each refusal and its location. Damaged files are also compared
-  with expat, another XML parser.
-- That equivalent spellings give identical bytes, that every nested list goes through those sorts,
-  and that each value stays under its own property. Generated sidecars are spelled in random ways,
-  and compared with a slow model.
+- That the readers take every equivalent spelling for the same thing, and put each value under the
+  right name. Generated sidecars are spelled in random ways, and compared with a slow model.
+- That the XML reader loses and alters nothing. Every character that XML allows, and damaged copies
+  of the examples, are compared with expat, another XML parser. Stray attributes, text and elements
+  are tried on every kind of element.
+- Which files are refused, and at what line and column. Also that a valid file is accepted, and
+  passes the check above.
+- That the canonical bytes don't change between versions. The files in golden/ pin the layout, each
+  customary prefix and the sort order.
 - That a save leaves the old file or the new one, under simulated kills, power cuts and disk faults.
 - Size. The whole file is held in memory. One with 100,000 properties takes about a second.
