@@ -142,6 +142,7 @@ fn sort_key(node: Node) -> List<Str> {
   claim result == node_words(node)
 
   var key = List<Str>()
+  key.reserve(if node.value is :text(_) | :uri(_) { 5 } else { 24 })  // Most keys then never grow.
   add_node(edit key, node)
   key
 }
