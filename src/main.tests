@@ -1,7 +1,9 @@
 // These tests run the real main on a simulated machine.
 import server/scenarios {
   CommandResult, check_all_or_nothing, check_concurrent, read_file, run_command, start_command,
+  write_file,
 }
+import sim
 import ./samples { sidecar_of }
 
 const sidecar: Text = sidecar_of("<e:b>2</e:b><e:a>1</e:a>")
@@ -103,4 +105,43 @@ test "whatever fails during a save to another file, that is whole or as it was" 
 
 test "two runs at once act as if one ran after the other" with scenarios {
   with_tool(() => check_concurrent("in.xmp -o in.xmp", each("in.xmp -o in.xmp", "in.xmp")))
+}
+
+// Runs the command again and again, and has `interrupt` come before each of its file operations in
+// turn. Each run begins with `contents` in in.xmp.
+fn interrupt_each_step(
+  command: Str,
+  contents: Str,
+  interrupt: concurrent fn(),
+  check: fn(CommandResult),
+) {
+  var operation = 1
+  loop {
+    write_file("in.xmp", contents)
+    (result, interrupted) =
+      sim.pause_at_file_operation(operation, 1m, () => run_command(command), _ => interrupt())
+    if interrupted is none { break }
+    check(result)
+    operation += 1
+  }
+
+  expect operation > 1
+}
+
+test "a file that's saved while it's read is taken as the old one or the new one" with scenarios {
+  filler = " ".repeat(each(0, 300_000))
+  version = each("2", "22")
+  before = sidecar_of("<e:a>1</e:a>{filler}<e:z>1</e:z>")
+  after = sidecar_of("<e:a>{version}</e:a>{filler}<e:z>{version}</e:z>")
+  with_tool(() => {
+    interrupt_each_step(
+      "in.xmp",
+      before,
+      () => write_file("in.xmp", after),
+      result => {
+        expect result == CommandResult { stdout: normalize(before) }
+          or result == CommandResult { stdout: normalize(after) }
+      },
+    )
+  })
 }
