@@ -17,14 +17,22 @@ const exit_refused: u8 = 1
 const exit_unreadable: u8 = 2
 const exit_unwritable: u8 = 3
 
+// Unlike a Reader, a File starts again if another program saves it during the read.
 fn read_input(file: cli.FileOrDash?) -> List<u8> {
-  claim before io.reader_or_stdin(path) { identical(path, file?.path()) }
+  claim before io.open(path) { identical(some(path), file?.path()) }
+  claim if file?.path() is not none { io.open_stdin never called and io.read_stdin never called }
   claim if succeeds {
-    any io.Reader.read_all(_, _) returned bytes { result == bytes }
+    (any io.File.read_all(_, _) returned bytes { result == bytes })
+      or any io.read_stdin(_) returned bytes { result == bytes }
   }
 
-  reader = io.reader_or_stdin(file?.path())
-  reader.read_all()
+  opened = if file?.path() is some(path) {
+    io.open(path)
+  } else {
+    io.open_stdin() else return io.read_stdin()
+  }
+
+  opened.read_all()
 }
 
 fn write_output(file: cli.FileOrDash?, text: Str) {

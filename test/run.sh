@@ -30,6 +30,15 @@ cp out canonical.xmp
 expect_exit 0 "$PROGRAM" < canonical.xmp
 cmp canonical.xmp out
 
+# The input may be a pipe with a name, or what a script has left of its standard input.
+mkfifo pipe
+timeout 60 cp in.xmp pipe &
+expect_exit 0 "$PROGRAM" pipe
+cmp canonical.xmp out
+{ echo heading; cat in.xmp; } > headed
+{ read -r _; expect_exit 0 "$PROGRAM"; } < headed
+cmp canonical.xmp out
+
 expect_exit 0 "$PROGRAM" in.xmp -o saved.xmp
 cmp canonical.xmp saved.xmp
 cp in.xmp in-place.xmp
