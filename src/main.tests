@@ -145,3 +145,16 @@ test "a file that's saved while it's read is taken as the old one or the new one
     )
   })
 }
+
+test "an edit that's saved after a run in place has read the file isn't lost" with scenarios {
+  edited = sidecar_of("<e:caption>new</e:caption>")
+  with_tool(() => {
+    _ = sim.pause_at_file_operation(
+      7,  // By now the file has been read, and the result hasn't been written.
+      1m,
+      () => run_command("in.xmp -o in.xmp"),
+      _ => write_file("in.xmp", edited),
+    )
+    expect read_file("in.xmp") == edited
+  })
+}
