@@ -1,7 +1,9 @@
 // These tests run the real main on a simulated machine.
+import file_details
+import io
 import server/scenarios {
-  CommandResult, check_all_or_nothing, check_concurrent, read_file, run_command, start_command,
-  write_file,
+  CommandResult, check_all_or_nothing, check_concurrent, main_host, read_file, run_command,
+  start_command, write_file,
 }
 import sim
 import ./samples { sidecar_of }
@@ -108,19 +110,29 @@ test "two runs at once act as if one ran after the other" with scenarios {
 }
 
 // Runs the command again and again, and has `interrupt` come before each of its file operations in
-// turn. Each run begins with `contents` in in.xmp.
+// turn. Each run begins with `contents` in in.xmp. It stops once the result is in a file, since no
+// program can notice a change in the instant before it renames that file.
 fn interrupt_each_step(
   command: Str,
   contents: Str,
   interrupt: concurrent fn(),
   check: fn(CommandResult),
 ) {
+  output = normalize(contents).into_bytes()
   var operation = 1
   loop {
     write_file("in.xmp", contents)
-    (result, interrupted) =
-      sim.pause_at_file_operation(operation, 1m, () => run_command(command), _ => interrupt())
-    if interrupted is none { break }
+    (result, interrupted) = sim.pause_at_file_operation(
+      operation,
+      1m,
+      () => run_command(command),
+      _ => {
+        if main_host().edit_disk(disk => disk.files.values().has(output)) { return false }
+        interrupt()
+        true
+      },
+    )
+    if interrupted != true { break }
     check(result)
     operation += 1
   }
@@ -156,5 +168,49 @@ test "an edit that's saved after a run in place has read the file isn't lost" wi
       _ => write_file("in.xmp", edited),
     )
     expect read_file("in.xmp") == edited
+  })
+}
+
+// Each of these rewrites in.xmp in place.
+fn each_command_in_place() -> Text {
+  main_host().run_function(() => file_details.make_symlink("in.xmp", "link.xmp"))
+  each("in.xmp -o in.xmp", "./in.xmp -o in.xmp", "link.xmp -o in.xmp", "in.xmp -o link.xmp")
+}
+
+test "whenever an edit is saved during a run in place, it's normalized or left alone"
+    with scenarios {
+  edited = sidecar_of(each("<e:b>3</e:b><e:a>1</e:a>", "<e:caption>new</e:caption>", ""))
+  is_renamed = each(false, true)
+  with_tool(() => {
+    interrupt_each_step(
+      each_command_in_place(),
+      sidecar,
+      () => if is_renamed {
+        main_host().run_function(() => io.save("in.xmp", edited))
+      } else {
+        write_file("in.xmp", edited)
+      },
+      result => if result == CommandResult {} {
+        expect read_file("in.xmp") == normalize(edited)
+      } else {
+        expect result.exit_code == 3 and result.stderr.contains("changed")
+        expect read_file("in.xmp") == edited
+      },
+    )
+  })
+}
+
+test "a file that's removed during a run in place isn't brought back" with scenarios {
+  with_tool(() => {
+    interrupt_each_step(
+      each_command_in_place(),
+      sidecar,
+      () => main_host().run_function(() => io.remove("in.xmp")),
+      result => {
+        expect read_file("in.xmp") is none
+        expect (result.exit_code == 2 and result.stderr.contains("no such file"))
+          or (result.exit_code == 3 and result.stderr.contains("changed"))
+      },
+    )
   })
 }
