@@ -19,6 +19,7 @@
 5. Every translation of a caption stays with its language tag, and the default comes first.
 6. What the tool can't represent, it refuses, and tells me the line and column.
 7. A refusal or a failed save never damages a file.
+8. A run in place doesn't undo an edit that another program saves while it's at work.
 
 ## Other rules that a user would notice
 - No schema is applied. `True` and `true`, two forms of a date, a text and a URI, or a text and an
@@ -40,4 +41,8 @@
 - Values that are nested more than 256 deep are refused, so that the stack can't run out.
 - Only one problem is reported, and one with the encoding or the XML goes before one with the RDF.
   Its column counts characters, and a tab is one.
-- `--output` takes no lock, so an edit that another program saves during a run in place is lost.
+- A run is in place if FILE and `--output` name one file, directly or through symbolic links. Any
+  other output is simply replaced, even the file that standard input comes from.
+- Editors take no lock, so rule 8 misses an edit in the instant between the last look at the file
+  and the rename that replaces it.
+- A save keeps the file's permissions. Other hard links to it keep the old contents.

@@ -21,7 +21,8 @@ examples/canonical.xmp. What can't be represented is refused with its line and c
     xmpnorm: <stdin>:9:15: XMP can't represent rdf:ID here
 
 The exit code is 1 for a refusal, 2 for a wrong option or a file that can't be read, and 3 if the
-result can't be written.
+result can't be written. A run in place also exits with 3, and leaves the file alone, if another
+program has changed it since it was read.
 
 ## The canonical form
 
@@ -61,6 +62,8 @@ memory.
   src/meaning.stet defines "say the same", and src/proofs/canonical.stet gives the exact order.
 - **The command** writes only once the sidecar has been accepted. What it prints or hands to the
   save is exactly the normalized input, once, and it goes to the place that the command line names.
+  Once it has found that a run is in place, it only asks for a save on condition that the file still
+  holds what was read.
 
 **Checked on every run:** the result is read back, and has to be exactly what was to be written, in
 that order. If it weren't, the program would stop with exit code 101 before it wrote anything. It's
@@ -82,4 +85,6 @@ The check uses the same reader as the input does, so it can't see a mistake of t
 - That the canonical bytes don't change between versions. The files in golden/ pin the layout, each
   customary prefix and the sort order.
 - That a save leaves the old file or the new one, under simulated kills, power cuts and disk faults.
+- That a run in place is recognized, and keeps an edit that's saved meanwhile. Also that a file
+  that's saved while it's read is taken as the old one or the new one.
 - Size. The whole file is held in memory. One with 100,000 properties takes about a second.

@@ -1,5 +1,6 @@
 // xmpnorm [FILE] [--output OUT]
 import cli
+import file_changes { Snapshot }
 import io
 import system
 import ./normalize { normalize }
@@ -35,6 +36,42 @@ fn read_input(file: cli.FileOrDash?) -> List<u8> {
   opened.read_all()
 }
 
+// A pipe or a device can't be rewritten in place.
+fn is_regular_file(file: cli.FileOrDash?) -> Bool {
+  file?.path() is some(path) and io.stat(path) is some(found) and found.kind == :file
+}
+
+fn names_one_file(options: Options) -> Bool {
+  input = options.file?.path() else return false
+  output = options.output?.path() else return false
+  if not is_regular_file(options.file) { return false }
+
+  // A file's identity changes whenever an editor replaces it, so that only decides where there's no
+  // full path to compare, as with /dev/fd/3 for a file that has no name.
+  io.is_within(input, output) catch io.Error { reason: :denied, .. } {
+    io.is_same_file(input, output)
+  }
+}
+
+// Saves in place. It fails with `changed` unless the file still holds what was read.
+fn replace_input(file: cli.FileOrDash?, original: [u8], text: Str) {
+  claim before Snapshot.replace_if_unchanged(expected, path, data, _) {
+    expected.bytes == original and identical(some(path), file?.path()) and data == text.bytes
+  }
+
+  claim Snapshot.replace_if_unchanged.calls.size <= 1
+  claim if succeeds {
+    Snapshot.replace_if_unchanged returned _
+      or any file_changes.snapshot(_, _) returned found { found.bytes == text.bytes }
+  }
+
+  path = file?.path() else panic("a run in place has an output file")
+  Snapshot { bytes: original }.replace_if_unchanged(path, text) catch e {
+    // Another run may have just saved the same result.
+    if e.reason is not :changed or file_changes.snapshot(path).bytes != text.bytes { fail e }
+  }
+}
+
 fn write_output(file: cli.FileOrDash?, text: Str) {
   claim before io.save_or_print(path, _) { identical(path, file?.path()) }
   claim before add_piece(_, piece) { piece == text.bytes }
@@ -59,10 +96,17 @@ fn report(exit_code: u8, message: Str) -> u8 {
   io.report(exit_code, "xmpnorm: {system.unquoted_line(message)}")
 }
 
+fn report_unreadable(error: io.Error) -> u8 { report(exit_unreadable, "{error}") }
+
+fn report_unwritable(error: io.Error) -> u8 {
+  report(exit_unwritable, "couldn't write the result: {error}")
+}
+
 fn main() -> u8 {
   // Nothing is saved or printed for a sidecar that's refused.
   claim before io.save_or_print(_, _) { normalize returned _ }
-  claim never uses files except [files.read, io.save_or_print]
+  claim before Snapshot.replace_if_unchanged(_, _, _, _) { normalize returned _ }
+  claim never uses files except [files.read, io.save_or_print, Snapshot.replace_if_unchanged]
 
   // What's written is the normalized input, and it goes where the command line says.
   claim before read_input(file) {
@@ -78,21 +122,42 @@ fn main() -> u8 {
       and any cli.read<Options>(_, _, _, _, _) returned options { file == options.output }
   }
 
+  claim before replace_input(file, original, text) {
+    (any normalize(_) returned output { text == output })
+      and (any read_input(_) returned input { original == input })
+      and any cli.read<Options>(_, _, _, _, _) returned options { file == options.output }
+  }
+
+  // A run in place never saves without a look at what the file holds now.
+  claim before write_output(_, _) {
+    is_regular_file returned false or names_one_file returned false
+  }
+
   claim never uses io.save_or_print except [write_output]
+  claim never uses Snapshot.replace_if_unchanged except [replace_input]
   claim never uses Stdout except [write_output, cli.read, cli.report]
-  claim write_output.calls.size <= 1
+  claim write_output.calls.size + replace_input.calls.size <= 1
 
   // cli.report only returns 0 when it has printed the help.
-  claim if result == 0 { write_output returned _ or cli.report called }
+  claim if result == 0 {
+    write_output returned _ or replace_input returned _ or cli.report called
+  }
 
   options = cli.read<Options>("xmpnorm") catch e { return cli.report(e) }
-  input = read_input(options.file) catch e { return report(exit_unreadable, "{e}") }
+
+  // This is settled before the read, since another program may move the file after it.
+  replaces_file = is_regular_file(options.output) catch e { return report_unwritable(e) }
+  is_in_place = replaces_file and (names_one_file(options) catch e { return report_unreadable(e) })
+
+  input = read_input(options.file) catch e { return report_unreadable(e) }
   output = normalize(input) catch refusal {
     return report(exit_refused, describe(refusal, options.file))
   }
 
-  write_output(options.output, output) catch e {
-    return report(exit_unwritable, "couldn't write the result: {e}")
+  if is_in_place {
+    replace_input(options.output, input, output) catch e { return report_unwritable(e) }
+  } else {
+    write_output(options.output, output) catch e { return report_unwritable(e) }
   }
 
   0

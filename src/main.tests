@@ -161,13 +161,17 @@ test "a file that's saved while it's read is taken as the old one or the new one
 test "an edit that's saved after a run in place has read the file isn't lost" with scenarios {
   edited = sidecar_of("<e:caption>new</e:caption>")
   with_tool(() => {
-    _ = sim.pause_at_file_operation(
-      7,  // By now the file has been read, and the result hasn't been written.
+    (result, _) = sim.pause_at_file_operation(
+      14,  // By now the file has been read, and the result hasn't been written.
       1m,
       () => run_command("in.xmp -o in.xmp"),
       _ => write_file("in.xmp", edited),
     )
     expect read_file("in.xmp") == edited
+    expect result == CommandResult {
+      exit_code: 3,
+      stderr: "xmpnorm: couldn't write the result: \"in.xmp\": it has changed since it was read\n",
+    }
   })
 }
 
@@ -186,7 +190,8 @@ test "whenever an edit is saved during a run in place, it's normalized or left a
       each_command_in_place(),
       sidecar,
       () => if is_renamed {
-        main_host().run_function(() => io.save("in.xmp", edited))
+        write_file("next.xmp", edited)
+        main_host().run_function(() => io.rename("next.xmp", "in.xmp"))
       } else {
         write_file("in.xmp", edited)
       },

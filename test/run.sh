@@ -45,6 +45,25 @@ cp in.xmp in-place.xmp
 expect_exit 0 "$PROGRAM" --output in-place.xmp in-place.xmp
 cmp canonical.xmp in-place.xmp
 
+# Many runs may rewrite one file at once, and none takes another's save for an edit.
+cp in.xmp in-place.xmp
+for _ in $(seq 20); do "$PROGRAM" in-place.xmp -o in-place.xmp || echo failed & done > out
+wait
+test ! -s out
+cmp canonical.xmp in-place.xmp
+
+# A descriptor may be saved over another file, whether it's a pipe or a file with no name.
+cat in.xmp | "$PROGRAM" /dev/fd/3 -o saved.xmp 3<&0
+cmp canonical.xmp saved.xmp
+cp in.xmp unnamed
+{ rm unnamed; "$PROGRAM" /dev/fd/3 -o saved.xmp; } 3< unnamed
+cmp canonical.xmp saved.xmp
+
+# The output may be a stream, which is written and not replaced.
+for stream in /dev/stdout /dev/fd/3; do
+  cat in.xmp | "$PROGRAM" /dev/stdin -o "$stream" 3>&1 | cmp canonical.xmp -
+done
+
 sed 's/d:format/format/' in.xmp > bad.xmp
 expect_exit 1 "$PROGRAM" bad.xmp
 expect_text err 'xmpnorm: bad.xmp:2:59: format has no namespace'
