@@ -50,6 +50,12 @@ test "a familiar prefix on another namespace doesn't make it familiar" {
   expect body_of("<m:a xmlns:m='adobe:ns:meta/'>t</m:a>") == "<x:a>t</x:a>"
 }
 
+test "a small file with a huge namespace is refused, before it can fill the memory" {
+  properties = List.filled_by(2000, i => "<a{i}/>").join("")
+  description = "<rdf:Description xmlns='urn:{"n".repeat(10_000)}'>\n{properties}</rdf:Description>"
+  expect normalize(rdf_of(description)) fails source.Refusal { line: 3, column: 1, .. }
+}
+
 test "every spelling of a structure comes out the same" {
   structure = each(
     "<e:s e:b='2' e:a='1'/>",
