@@ -1,7 +1,13 @@
 // Names as XML namespaces define them. A prefix is only spelling, so it is no part of a name.
 
+// A file spells a namespace once, but each name holds a copy. With no limit, memory and the result
+// could grow with the square of the file's size. Real ones have under 100 bytes.
+pub const max_namespace_bytes = 1000
+
+pub type Namespace = Text where it.size <= max_namespace_bytes
+
 // The namespace is empty for a name that has none.
-pub data Name { namespace: Text, local: Text }
+pub data Name { namespace: Namespace, local: Text }
 
 Name is Ordered
 
