@@ -39,6 +39,8 @@
   name with no namespace, text among elements, `xml:base` and `xml:space`.
 - A DOCTYPE, XML 1.1 and any declared encoding but UTF-8 are refused. A byte-order mark is accepted.
 - Values that are nested more than 256 deep are refused, so that the stack can't run out.
+- A name whose namespace URI has more than 1,000 bytes is refused, so that a small file can't fill
+  the memory. A declaration that no name uses may be any length.
 - Only one problem is reported, and one with the encoding or the XML goes before one with the RDF.
   Its column counts characters, and a tab is one.
 - A run is in place if FILE and `--output` name one file, directly or through symbolic links. Any

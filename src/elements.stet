@@ -1,6 +1,6 @@
 // Parses an XML document into a tree of elements whose prefixes are resolved.
 import scan { Scanner }
-import ./names { Name, xml_namespace, xmlns_namespace }
+import ./names { Name, Namespace, max_namespace_bytes, xml_namespace, xmlns_namespace }
 import ./source { problem }
 import ./tokens { RawAttribute, Tag }
 
@@ -141,10 +141,18 @@ fn can_bind(prefix: Str, namespace: Str) -> Bool {
 }
 
 fn Scope.resolve(self, written: Str, offset: Size) -> Name {
-  (prefix, some(local)) = written.cut(':')
-    else return Name { namespace: @namespace_of("") else "", local: written }
+  (prefix, some(local)) =
+    written.cut(':') else return name_in(@namespace_of("") else "", written, offset)
 
   namespace = @namespace_of(prefix) else fail problem(offset, "the prefix {prefix} isn't declared")
+  name_in(namespace, local, offset)
+}
+
+// The limit is checked here, since a declaration that no name uses is only spelling.
+fn name_in(take uri: Text, local: Str, offset: Size) -> Name {
+  namespace = Namespace.of(uri)
+    else fail problem(offset, "the namespace of {local} is over {max_namespace_bytes} bytes long")
+
   Name { namespace, local }
 }
 

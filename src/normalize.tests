@@ -56,6 +56,26 @@ test "a small file with a huge namespace is refused, before it can fill the memo
   expect normalize(rdf_of(description)) fails source.Refusal { line: 3, column: 1, .. }
 }
 
+test "the limit on a namespace is the same wherever it's used" {
+  (use, column) = each(("<n:a/>", 1), ("<a/>", 1), ("<e:s n:a='1'/>", 6), ("<e:s><n:a/></e:s>", 6))
+  (longest, too_long) = ("é".repeat(500), "é".repeat(500) + "n")
+  output = normalize(with_namespace(longest, use))
+  expect output.contains(longest) and normalize(output) == output
+  expect normalize(with_namespace(too_long, "")) == normalize(rdf_of(""))
+
+  _ = normalize(with_namespace(too_long, use)) catch refusal {
+    message = "the namespace of a is over 1000 bytes long"
+    expect refusal == source.Refusal { line: 3, column, message }
+    return
+  }
+
+  panic("the namespace was accepted")
+}
+
+fn with_namespace(uri: Str, properties: Str) -> Text {
+  rdf_of("<rdf:Description xmlns='{uri}' xmlns:n='{uri}'>\n{properties}</rdf:Description>")
+}
+
 test "every spelling of a structure comes out the same" {
   structure = each(
     "<e:s e:b='2' e:a='1'/>",

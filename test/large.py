@@ -42,6 +42,9 @@ check("properties", sidecar(each("<e:p{0}>v</e:p{0}>")), b">v<", N)
 check("attributes", sidecar("", each(" e:p{0}='v'")), b">v<", N)
 check("namespaces", sidecar("", each(" xmlns:n{0}='urn:{0}' n{0}:p='v'")), b">v<", N)
 
+longest = f"xmlns='urn:{'n' * 996}'"
+check("longest namespace", sidecar(each("<p{0}>v</p{0}>"), longest), b">v<", N)
+
 bag = array("Bag", each("<rdf:li e:a='v' e:b='{0}'/>"))
 check("unordered array", sidecar(f"<e:a>{bag}</e:a>"), b">v<", N)
 
