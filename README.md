@@ -77,6 +77,7 @@ The check uses the same reader as the input does, so it can't see a mistake of t
 **Only tested:**
 - That the readers take every equivalent spelling for the same thing, and put each value under the
   right name. Generated sidecars are spelled in random ways, and compared with a slow model.
+  Random mixtures of types, qualifiers and language tags are compared with a second one.
 - That the XML reader loses and alters nothing. Every character that XML allows, and damaged copies
   of the examples, are compared with expat, another XML parser. Stray attributes, text and elements
   are tried on every kind of element.

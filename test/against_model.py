@@ -1,0 +1,147 @@
+#!/usr/bin/env python3
+"""Mixes RDF's spellings at random, and compares the built program with a slow model.
+
+Unlike src/spellings.tests, it begins with the XML, so it has types, rdf:value inside rdf:value,
+and mixtures that have to be refused. The model follows ISO 16684-1, README.md and NOTES.md.
+"""
+import os
+import random
+import subprocess
+from collections import namedtuple
+from xml.etree import ElementTree
+
+RDF_URI = "http://www.w3.org/1999/02/22-rdf-syntax-ns#"
+RDF = f"{{{RDF_URI}}}"
+LANG = "{http://www.w3.org/XML/1998/namespace}lang"
+TYPE, VALUE = RDF + "type", RDF + "value"
+
+# Two nodes are equal if they say the same.
+Node = namedtuple("Node", "kind content language qualifiers", defaults=[None, ()])
+
+
+class Refused(Exception):
+    pass
+
+
+def need(condition):
+    if not condition:
+        raise Refused
+
+
+def attribute(name, value):
+    if name == RDF + "resource":
+        return VALUE, Node("uri", value)
+    return name, Node("uri" if name == TYPE else "text", value)
+
+
+def children(element):
+    return [(child.tag, node(child)) for child in element]
+
+
+def resource(properties):
+    named = dict(properties)
+    need(len(named) == len(properties))
+    value = named.pop(VALUE, None)
+    if value is None:
+        return Node("structure", tuple(sorted(named.items())))
+    need(not value.qualifiers)
+    if value.kind == "structure" and TYPE in named and TYPE not in dict(value.content):
+        value = value._replace(content=tuple(sorted([*value.content, (TYPE, named.pop(TYPE))])))
+    return value._replace(qualifiers=tuple(sorted(named.items())))
+
+
+def array(element):
+    items = [node(item) for item in element]
+    if element.tag == RDF + "Bag":
+        items.sort(key=repr)
+    elif element.tag == RDF + "Alt" and items:
+        are_translations = all(item.kind == "text" and item.language for item in items)
+        tags = [item.language for item in items]
+        default = items.pop(tags.index("x-default") if "x-default" in tags else 0)
+        if are_translations:
+            items.sort(key=lambda item: item.language)
+        items.insert(0, default)
+    return Node(element.tag, tuple(items))
+
+
+def nested(element):
+    if element.tag in (RDF + "Bag", RDF + "Seq", RDF + "Alt"):
+        return array(element)
+    properties = [attribute(*each) for each in element.items()] + children(element)
+    if element.tag != RDF + "Description":
+        properties.append(attribute(TYPE, element.tag[1:].replace("}", "")))
+    return resource(properties)
+
+
+def node(element):
+    attributes = [attribute(name, value) for name, value in element.items() if name != LANG]
+    if element.get(RDF + "parseType"):
+        found = resource(children(element))
+    elif len(element):
+        found = nested(element[0])
+    else:
+        found = resource(attributes) if attributes else Node("text", element.text or "")
+    if element.get(LANG) is None:
+        return found
+    language = element.get(LANG).lower()
+    need(found.language in (None, language))
+    return found._replace(language=language)
+
+
+def says(xml):
+    return resource(children(next(ElementTree.fromstring(xml).iter(RDF + "Description"))))
+
+
+rng = random.Random(16684)
+NAMES = ["e:a", "e:b", "rdf:type", "rdf:value"]
+
+
+def any_attributes(names):
+    chosen = rng.sample(names, rng.choice([0, 0, 1, 1, 2]))
+    return "".join(f" {name}='{rng.choice(['', 'u', 'urn:eT'])}'" for name in chosen)
+
+
+def any_children(levels):
+    names = rng.choices(NAMES + ["rdf:value"], k=rng.randrange(3))
+    return "".join(any_property(name, levels - 1) for name in names)
+
+
+def any_property(name, levels):
+    language = rng.choice([None] * 5 + ["en", "EN", "de", "x-default", ""])
+    attributes, content = "" if language is None else f" xml:lang='{language}'", ""
+    form = rng.randrange(7 if levels > 0 else 3)
+    if form < 2:
+        content = rng.choice(["", "u", " "])
+    elif form == 2:
+        attributes += any_attributes(NAMES + ["rdf:resource"])
+    elif form == 3:
+        attributes += " rdf:parseType='Resource'"
+        content = any_children(levels)
+    elif form < 6:
+        tag = rng.choice(["rdf:Description", "e:T"])
+        content = f"<{tag}{any_attributes(NAMES)}>{any_children(levels)}</{tag}>"
+    else:
+        tag = rng.choice(["rdf:Bag", "rdf:Seq", "rdf:Alt"])
+        items = "".join(any_property("rdf:li", levels - 1) for _ in range(rng.randrange(4)))
+        content = f"<{tag}>{items}</{tag}>"
+    return f"<{name}{attributes}>{content}</{name}>"
+
+
+rounds = int(os.environ.get("ROUNDS", 4000))
+forms, refused = {}, 0
+for _ in range(rounds):
+    body = any_property(rng.choice(["e:a", "e:a", "rdf:type"]), rng.randrange(1, 5))
+    xml = (
+        f"<rdf:RDF xmlns:rdf='{RDF_URI}' xmlns:e='urn:e'>"
+        f"<rdf:Description>{body}</rdf:Description></rdf:RDF>"
+    ).encode()
+    run = subprocess.run([os.environ["PROGRAM"]], input=xml, capture_output=True, timeout=60)
+    try:
+        meaning = says(xml)
+    except Refused:
+        assert run.returncode == 1 and not run.stdout, (xml, run)
+        refused += 1
+        continue
+    assert run.returncode == 0 and says(run.stdout) == meaning, (xml, run)
+    assert forms.setdefault(meaning, run.stdout) == run.stdout, (xml, forms[meaning])
+assert rounds // 20 < refused < rounds // 2, refused
