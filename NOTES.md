@@ -10,6 +10,12 @@
   any other value, or on a structure that has that field already.
 - **Does "rewrites" mean in place?** We print the result, and only replace a file that `--output`
   names.
+- **Is `xml:lang=""` the same as no tag, and `en_US` the same as `en_us`?** We keep each as written,
+  so such files don't match. XML reads an empty tag as "no language", so it could be dropped.
+- **Should a property that's repeated with the same value, or `xml:lang` on `rdf:Description`, be
+  accepted?** We refuse both. We could keep one copy, and give the tag to each text inside.
+- **Are 1,000 bytes enough for a namespace URI?** The spec gives no limit, but without one a file of
+  120 KB can take over a gigabyte. A higher limit costs memory in proportion.
 
 ## Rules that must always hold
 1. Two sidecars that say the same thing come out as the same bytes, however they were spelled.
@@ -38,6 +44,7 @@
   other than `Resource`, a typed node at the top level, and qualifiers inside `rdf:value`. So are a
   name with no namespace, text among elements, `xml:base` and `xml:space`.
 - A DOCTYPE, XML 1.1 and any declared encoding but UTF-8 are refused. A byte-order mark is accepted.
+  Only the XML declaration counts: an `encoding` in `<?xpacket?>` is ignored.
 - Values that are nested more than 256 deep are refused, so that the stack can't run out.
 - A name whose namespace URI has more than 1,000 bytes is refused, so that a small file can't fill
   the memory. A declaration that no name uses may be any length.
