@@ -54,4 +54,6 @@
   other output is simply replaced, even the file that standard input comes from.
 - Editors take no lock, so rule 8 misses an edit in the instant between the last look at the file
   and the rename that replaces it.
+- A file that's saved while it's read is read again. That misses a change which keeps the file's
+  size and modification time.
 - A save keeps the file's permissions. Other hard links to it keep the old contents.

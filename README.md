@@ -52,8 +52,8 @@ memory.
 - **Reading RDF.** These are kept from what the XML reader found, or else the file is refused: each
   copy of a text or an attribute's value, each language tag apart from its case, and `rdf:about`.
   This counts them, and doesn't say where they end up, in what order, or that nothing is added. It
-  leaves out elements that are empty or hold only white space, the type that a typed node names, and
-  attributes named `rdf:parseType`, `x:xmptk` or `x:xaptk`.
+  leaves out empty arrays and structures, text that's empty or only white space, the type that a
+  typed node names, and attributes named `rdf:parseType`, `x:xmptk` or `x:xaptk`.
 - **Ordering loses nothing.** At any depth, each value stays under its own property with its own
   language tag and qualifiers. Each array keeps its kind and its items, even if it has none. An
   ordered array keeps its order, and an alternative array begins with its default.
@@ -77,9 +77,9 @@ The check uses the same reader as the input does, so it can't see a mistake of t
 
 **Only tested:**
 - That the readers take every equivalent spelling for the same thing, and put each value, even an
-  empty one, in the right place and order. Generated sidecars are spelled in
-  random ways, and compared with a slow model. Random mixtures of types, qualifiers and language
-  tags are compared with a second one.
+  empty one, in the right place and order. Generated sidecars are spelled in random ways, and
+  compared with a slow model. Random mixtures of types, qualifiers and language tags are compared
+  with a second one.
 - That the XML reader loses and alters nothing. Every character that XML allows, and damaged copies
   of the examples, are compared with expat, another XML parser. Stray attributes, text and elements
   are tried on every kind of element.
