@@ -1,21 +1,8 @@
 # Notes
 
 ## Open questions about the spec
-- **Which caption is the default when none is tagged `x-default`?** XMP takes the first, so it stays
-  first. Two such files that begin with different languages therefore don't match.
-- **Does the order of the other translations matter?** We take it that it doesn't, and sort them by
-  language tag. If an archive uses that order to rank them, it is lost.
-- **Is a structure's `rdf:type` a field or a qualifier?** RDF reads a typed node as a field, and XMP
-  as a qualifier. We treat all three spellings as one, and write a field. It stays a qualifier on
-  any other value, or on a structure that has that field already.
-- **Does "rewrites" mean in place?** We print the result, and only replace a file that `--output`
-  names.
 - **Is `xml:lang=""` the same as no tag, and `en_US` the same as `en_us`?** We keep each as written,
   so such files don't match. XML reads an empty tag as "no language", so it could be dropped.
-- **Should a property that's repeated with the same value, or `xml:lang` on `rdf:Description`, be
-  accepted?** We refuse both. We could keep one copy, and give the tag to each text inside.
-- **Are 1,000 bytes enough for a namespace URI?** The spec gives no limit, but without one a file of
-  120 KB can take over a gigabyte. A higher limit costs memory in proportion.
 
 ## Rules that must always hold
 1. Two sidecars that say the same thing come out as the same bytes, however they were spelled.
@@ -31,7 +18,12 @@
 - No schema is applied. `True` and `true`, two forms of a date, a text and a URI, or a text and an
   array of one text are different values. Unicode isn't normalized, and white space isn't trimmed.
 - Namespace URIs are compared exactly. Adding an unfamiliar one can renumber the `nsN` prefixes.
-- Translations that share a tag are all kept, in the order that they had.
+- With no `x-default`, the first item is the default. So two such captions that begin with different
+  languages don't match.
+- The other translations are sorted by tag, so their order can't rank them. Those that share a tag
+  are all kept, in the order that they had.
+- A structure's `rdf:type` is a field, even if it was written as a qualifier or a typed node. It
+  stays a qualifier on any other value, or on a structure that has that field already.
 - An empty `xml:lang`, or one that isn't only letters, digits and hyphens, is kept as it was written.
 - `xml:lang` belongs to the property or item that has it, and isn't inherited. On `rdf:value` it
   moves to the property. On `rdf:RDF`, `rdf:Description` or an array's own element, it's refused.
@@ -50,6 +42,7 @@
   the memory. A declaration that no name uses may be any length.
 - Only one problem is reported, and one with the encoding or the XML goes before one with the RDF.
   Its column counts characters, and a tab is one.
+- The result is printed unless `--output` is given.
 - A run is in place if FILE and `--output` name one file, directly or through symbolic links. Any
   other output is simply replaced, even the file that standard input comes from.
 - Editors take no lock, so rule 8 misses an edit in the instant between the last look at the file
