@@ -220,6 +220,30 @@ test "any value can have a language" {
     """
 }
 
+expect body_of("<e:a xml:lang=''>Album 3</e:a>") == "<ns1:a>Album 3</ns1:a>"
+
+test "an item with an empty tag has the place in a Bag of one with no tag" {
+  items = [
+    "<rdf:li rdf:parseType='Resource'><rdf:value>fan</rdf:value><e:type>prop</e:type></rdf:li>",
+    "<rdf:li xml:lang='en'>fan</rdf:li>",
+    "<rdf:li xml:lang=''>fan</rdf:li>",
+    "<rdf:li>fan</rdf:li>",
+  ]
+  expect body_of(array_of("Bag", items)) == """
+    <ns1:a>
+      <rdf:Bag>
+        <rdf:li>fan</rdf:li>
+        <rdf:li>fan</rdf:li>
+        <rdf:li rdf:parseType="Resource">
+          <rdf:value>fan</rdf:value>
+          <ns1:type>prop</ns1:type>
+        </rdf:li>
+        <rdf:li xml:lang="en">fan</rdf:li>
+      </rdf:Bag>
+    </ns1:a>
+    """
+}
+
 test "every spelling of a qualified value comes out the same" {
   qualified = each(
     "<e:a e:r='2' rdf:value='v' xml:lang='en' e:q='1'/>",

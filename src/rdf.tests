@@ -159,6 +159,30 @@ test "a qualified property has one value, one language and one level of qualifie
     == "3:31: qualifiers belong beside rdf:value, and not inside it"
 }
 
+test "an empty tag is refused wherever any other is" {
+  expect refusal("<RDF xmlns='{rdf_namespace}'\n xml:lang=''/>")
+    == "2:2: XMP can't represent xml:lang on this <RDF>"
+  expect refusal(rdf_of("<rdf:Description xml:lang=''><e:a>Album 3</e:a></rdf:Description>"))
+    == "2:18: XMP can't represent xml:lang here"
+  expect refusal_of("<e:a><rdf:Description xml:lang=''/></e:a>")
+    == "3:23: XMP can't represent xml:lang here"
+  for kind in ["Bag", "Seq", "Alt"] {
+    expect refusal_of("<e:a><rdf:{kind} xml:lang=''/></e:a>")
+      == "3:15: XMP can't represent xml:lang on this <rdf:{kind}>"
+  }
+}
+
+test "an empty tag and another can't be on one value, however deep its rdf:value is" {
+  (outer, inner) = each(("fr", ""), ("", "fr"))
+  value = "<rdf:value xml:lang='{inner}'>Album 3</rdf:value>"
+  content = each(value, "<rdf:value rdf:parseType='Resource'>{value}</rdf:value>")
+  qualified = each(
+    "<e:a xml:lang='{outer}' rdf:parseType='Resource'>{content}<e:type>album</e:type></e:a>",
+    "<e:a xml:lang='{outer}'><rdf:Description>{content}</rdf:Description></e:a>",
+  )
+  expect refusal_of(qualified) == "3:6: xml:lang differs from the one on its rdf:value"
+}
+
 test "markup in a value isn't taken for a type" {
   expect refusal_of("<e:a><b/></e:a>")
     == "3:6: expected a structure or an array, but found <b> in no namespace"
