@@ -124,17 +124,20 @@ fn Speller.node(edit self, node: Node) -> Parts {
   var parts = if node.qualifiers.is_empty() {
     @value(node.value)
   } else {
-    @resource(node.qualifiers, node.value)
+    @resource(node.qualifiers, node)
   }
 
-  if node.language is some(tag) {
-    // Case has no meaning in a language tag, but what isn't one has only one spelling.
-    is_tag = tag.bytes.all(byte => byte is 'a'..='z' | 'A'..='Z' | '0'..='9' | '-')
-    written = if is_tag and flip(edit @rng) { tag.upper_ascii() } else { tag }
-    parts.attributes.push(@attribute("xml:lang", written))
-  }
-
+  if node.language is not none or @rng.below(4) == 0 { parts.attributes.push(@language(node)) }
   parts
+}
+
+// An empty tag says that there's no language.
+fn Speller.language(edit self, node: Node) -> Text {
+  tag = node.language else ""
+
+  // Case has no meaning in a language tag, but what isn't one has only one spelling.
+  is_tag = tag.bytes.all(byte => byte is 'a'..='z' | 'A'..='Z' | '0'..='9' | '-')
+  @attribute("xml:lang", if is_tag and flip(edit @rng) { tag.upper_ascii() } else { tag })
 }
 
 fn Speller.value(edit self, value: Value) -> Parts {
@@ -151,14 +154,16 @@ fn Speller.value(edit self, value: Value) -> Parts {
 }
 
 // Spells a structure's fields, or a value with its qualifiers.
-fn Speller.resource(edit self, properties: [Property], value: Value?) -> Parts {
+fn Speller.resource(edit self, properties: [Property], qualified: Node?) -> Parts {
   is_nested = flip(edit @rng)
   var parts = @fields(properties, may_use_attributes: is_nested)
-  if value is some(inner) {
-    if is_nested and inner is :text(text) and flip(edit @rng) {
+  if qualified is some(node) {
+    if is_nested and node.value is :text(text) and flip(edit @rng) {
       parts.attributes.push(@attribute("r:value", text))
     } else {
-      parts.content.add(@element("r:value", @value(inner)))
+      var inner = @value(node.value)
+      if flip(edit @rng) { inner.attributes.push(@language(node)) }
+      parts.content.add(@element("r:value", inner))
     }
   }
 

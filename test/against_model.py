@@ -137,11 +137,13 @@ for _ in range(rounds):
     ).encode()
     run = subprocess.run([os.environ["PROGRAM"]], input=xml, capture_output=True, timeout=60)
     try:
-        meaning = says(xml)
+        says(xml)
     except Refused:
         assert run.returncode == 1 and not run.stdout, (xml, run)
         refused += 1
         continue
+    # An empty tag can get a sidecar refused. Otherwise, it says what it would without one.
+    meaning = says(xml.replace(b" xml:lang=''", b""))
     assert run.returncode == 0 and says(run.stdout) == meaning, (xml, run)
     assert forms.setdefault(meaning, run.stdout) == run.stdout, (xml, forms[meaning])
 assert rounds // 20 < refused < rounds // 2, refused
