@@ -1,8 +1,7 @@
 # Notes
 
 ## Open questions about the spec
-- **Is `xml:lang=""` the same as no tag, and `en_US` the same as `en_us`?** We keep each as written,
-  so such files don't match. XML reads an empty tag as "no language", so it could be dropped.
+- **Is `en_US` the same as `en_us`?** We keep each as written, so such files don't match.
 
 ## Rules that must always hold
 1. Two sidecars that say the same thing come out as the same bytes, however they were spelled.
@@ -24,9 +23,12 @@
   are all kept, in the order that they had.
 - A structure's `rdf:type` is a field, even if it was written as a qualifier or a typed node. It
   stays a qualifier on any other value, or on a structure that has that field already.
-- An empty `xml:lang`, or one that isn't only letters, digits and hyphens, is kept as it was written.
+- An `xml:lang` that isn't only letters, digits and hyphens, is kept as it was written.
 - `xml:lang` belongs to the property or item that has it, and isn't inherited. On `rdf:value` it
-  moves to the property. On `rdf:RDF`, `rdf:Description` or an array's own element, it's refused.
+  moves to the property. On `rdf:RDF`, `rdf:Description` or an array's own element, it's refused,
+  even if it's empty.
+- A property and its `rdf:value` that both have a tag are refused if the tags differ, even if one of
+  them is empty.
 - The `x:xmpmeta` wrapper is optional. The early `x:xapmeta`, and `about` with no namespace, are
   accepted. A wrapper's attributes other than the toolkit's name are refused.
 - Descriptions are merged. An empty or missing `rdf:about` agrees with any other, and two different

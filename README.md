@@ -34,7 +34,9 @@ program has changed it since it was read.
 - An `rdf:Seq` keeps its order. An `rdf:Bag` is sorted, and keeps its repeats.
 - In an `rdf:Alt`, the `x-default` item goes first, and if there's none, the first item stays first.
   The rest are sorted by language tag if all items are tagged texts, and otherwise keep their order.
-- Language tags get their customary case, as in `fr-FR`. Values are kept character for character.
+- Language tags get their customary case, as in `fr-FR`. An empty one means no language, and is
+  dropped.
+- Values are kept character for character.
 - Comments, processing instructions such as `<?xpacket?>`, padding, unused namespace declarations
   and the editor's `x:xmptk` stamp are dropped.
 
@@ -52,8 +54,8 @@ memory.
 - **Reading RDF.** These are kept from what the XML reader found, or else the file is refused: each
   copy of a text or an attribute's value, each language tag apart from its case, and `rdf:about`.
   This counts them, and doesn't say where they end up, in what order, or that nothing is added. It
-  leaves out empty arrays and structures, text that's empty or only white space, the type that a
-  typed node names, and attributes named `rdf:parseType`, `x:xmptk` or `x:xaptk`.
+  leaves out empty arrays, structures and tags, text that's empty or only white space, the type that
+  a typed node names, and attributes named `rdf:parseType`, `x:xmptk` or `x:xaptk`.
 - **Ordering loses nothing.** At any depth, each value stays under its own property with its own
   language tag and qualifiers. Each array keeps its kind and its items, even if it has none. An
   ordered array keeps its order, and an alternative array begins with its default.

@@ -90,6 +90,7 @@
           <rdf:li>Rose</rdf:li>
           <rdf:li>é</rdf:li>
           <rdf:li>rose</rdf:li>
+          <rdf:li>rose</rdf:li>
           <rdf:li rdf:parseType="Resource">
             <rdf:value>rose</rdf:value>
             <ns1:q>1</ns1:q>
@@ -98,7 +99,6 @@
             <rdf:value>rose</rdf:value>
             <ns1:q>2</ns1:q>
           </rdf:li>
-          <rdf:li xml:lang="">rose</rdf:li>
           <rdf:li xml:lang="en">rose</rdf:li>
           <rdf:li xml:lang="en" rdf:parseType="Resource">
             <rdf:value>rose</rdf:value>

@@ -99,8 +99,22 @@ fn is_about(name: Name) -> Bool {
   name.local == "about" and name.namespace is "" | names.rdf_namespace
 }
 
-// Reads the value of a property element. A packet's own properties have a depth of 1.
+// Reads the value of a property or an item. A packet's own properties have a depth of 1.
 fn read_node(element: Element, depth: Int) -> Node {
+  claim every piece: Piece {
+    if succeeds {
+      is_kept(piece, in_element(element, piece), in_node(result, piece))
+    }
+  }
+
+  // An empty tag means that there's no language (XML 1.0, section 2.12).
+  var node = read_tagged(element, depth)
+  if node.language == "" { node.language = none }
+  node
+}
+
+// Keeps an empty tag, since one on rdf:value still has to agree with the one on its property.
+fn read_tagged(element: Element, depth: Int) -> Node {
   claim every piece: Piece {
     if succeeds {
       is_kept(piece, in_element(element, piece), in_node(result, piece))
@@ -311,7 +325,7 @@ fn Fields.add_children(edit self, parent: Element) {
     }
 
     if child.name.is_rdf("value") {
-      @set_value(read_node(child, @depth - 1), child.offset)
+      @set_value(read_tagged(child, @depth - 1), child.offset)
     } else {
       @take_name(child.name, child.written, child.offset)
       @properties.push(Property { name: child.name, node: read_node(child, @depth) })

@@ -84,9 +84,11 @@ pub spec fn in_value(text: Text, piece: Piece) -> Int {
   if piece is :value(wanted) and text == wanted { 1 } else { 0 }
 }
 
+// An empty tag names no language.
 pub spec fn in_tag(tag: Text?, piece: Piece) -> Int {
   if piece is :language(wanted)
       and tag is some(given)
+      and given != ""
       and without_case(given) == without_case(wanted) {
     1
   } else {
