@@ -196,6 +196,16 @@ test "the default translation comes first, and the others by their tags" {
   expect reordered("Alt", captions) == "x-default=d en-GB=e fr=f zh=z"
 }
 
+test "a tag with an underscore is sorted in its customary case, and keeps the underscore" {
+  captions = "FR_fr=1 en_us=2 X_DEFAULT=3 de=4 X-Default=5 EN-us=6 ZH_hant-tw=女子 de_DE.UTF-8=8"
+  expect reordered("Alt", captions)
+    == "x-default=5 de=4 de_DE.UTF-8=8 en-US=6 en_US=2 fr_FR=1 x_default=3 zh_Hant-TW=女子"
+}
+
+test "x_default doesn't mark the default" {
+  expect reordered("Alt", "fr=f x_default=x de=d") == "fr=f de=d x_default=x"
+}
+
 test "with no x-default, the first translation stays the default" {
   expect reordered("Alt", "fr=f zh=z de=d") == "fr=f de=d zh=z"
 }
@@ -258,6 +268,19 @@ test "every spelling of a qualified value comes out the same" {
       <ns1:r>2</ns1:r>
     </ns1:a>
     """
+}
+
+test "a tag with an underscore agrees with its rdf:value's in any case" {
+  content = "<rdf:value xml:lang='EN_GB'>Album 3</rdf:value><e:type xml:lang=''>album</e:type>"
+  expect body_of("<e:a xml:lang='en_gb' rdf:parseType='Resource'>{content}</e:a>") == """
+    <ns1:a xml:lang="en_GB" rdf:parseType="Resource">
+      <rdf:value>Album 3</rdf:value>
+      <ns1:type>album</ns1:type>
+    </ns1:a>
+    """
+  expect normalize(
+    sidecar_of("<e:a xml:lang='en-GB' rdf:parseType='Resource'>{content}</e:a>")
+  ) fails source.Refusal { line: 3, column: 6, .. }
 }
 
 expect body_of("<e:a rdf:value='v'/>") == "<ns1:a>v</ns1:a>"
