@@ -6,6 +6,7 @@ pub const default_tag = "x-default"
 // Returns the tag in its customary case, as in zh-Hant-TW. What isn't a tag is left as it is.
 pub fn canonical_case(tag: Str) -> Text {
   claim without_case(result) == without_case(tag)
+  claim if not is_tag(tag) { result == tag }
 
   if not tag.bytes.all(byte => byte.is_letter() or byte.is_digit() or byte == '-') { return tag }
   var subtags = List<Text>(), is_extension = false
@@ -32,6 +33,15 @@ pub fn canonical_case(tag: Str) -> Text {
 
 pub spec fn without_case(tag: [u8]) -> [u8] { tag.map(byte => byte.lower_ascii()) }
 
+spec fn is_tag(text: [u8]) -> Bool {
+  every byte in text { byte is 'a'..='z' | 'A'..='Z' | '0'..='9' | '-' | '_' }
+}
+
+pub proof fn the_case_of_a_tag_leaves_no_trace(a: Str, b: Str) {
+  require is_tag(a), without_case(a) == without_case(b)
+  claim canonical_case(a) == canonical_case(b)
+}
+
 proof fn joining_keeps_letters(a: [[u8]], b: [[u8]]) {
   require a.size == b.size, every i in 0..a.size { without_case(a[i]) == without_case(b[i]) }
   claim without_case(a.join(['-'])) == without_case(b.join(['-']))
@@ -52,9 +62,18 @@ test "only the case changes, and only once" (tag: Text) {
   expect canonical_case(canonical_case(tag)) == canonical_case(tag)
 }
 
+fn tag_of(picks: [u8]) -> Text {
+  letters = ["a", "z", "x", "Q", "1", "-", "_"]
+  picks.map(pick => letters[pick % 7]).join("")
+}
+
 test "the case that a tag was written in leaves no trace" (picks: List<u8>) {
-  letters = ["a", "z", "x", "Q", "1", "-"]
-  tag = picks.map(pick => letters[pick % 6]).join("")
+  tag = tag_of(picks)
   expect canonical_case(tag) == canonical_case(tag.lower_ascii())
   expect canonical_case(tag) == canonical_case(tag.upper_ascii())
+}
+
+test "a tag has the case that it would have if each underscore were a hyphen" (picks: List<u8>) {
+  tag = tag_of(picks)
+  expect canonical_case(tag).replace("_", "-") == canonical_case(tag.replace("_", "-"))
 }

@@ -17,7 +17,7 @@ const texts: [Str] = [
   "\u{FEFF}\u{85}\u{A0}\u{2028}",
 ]
 
-const tags: [Str] = ["x-default", "de", "en-GB", "zh-Hant"]
+const tags: [Str] = ["x-default", "de", "en-GB", "zh-Hant", "en_GB", "x_default", "de_de.Utf-8"]
 const namespaces: [Str] = ["http://purl.org/dc/elements/1.1/", "urn:a", "urn:b?c&d"]
 const locals: [Str] = ["value", "né"]
 
@@ -136,7 +136,7 @@ fn Speller.language(edit self, node: Node) -> Text {
   tag = node.language else ""
 
   // Case has no meaning in a language tag, but what isn't one has only one spelling.
-  is_tag = tag.bytes.all(byte => byte is 'a'..='z' | 'A'..='Z' | '0'..='9' | '-')
+  is_tag = tag.bytes.all(byte => byte is 'a'..='z' | 'A'..='Z' | '0'..='9' | '-' | '_')
   @attribute("xml:lang", if is_tag and flip(edit @rng) { tag.upper_ascii() } else { tag })
 }
 

@@ -6,6 +6,7 @@ and mixtures that have to be refused. The model follows ISO 16684-1, README.md a
 """
 import os
 import random
+import re
 import subprocess
 from collections import namedtuple
 from xml.etree import ElementTree
@@ -73,6 +74,18 @@ def nested(element):
     return resource(properties)
 
 
+def customary(tag):
+    """After the first part and before any of one letter, a region is US and a script is Latn."""
+    if not re.fullmatch("[A-Za-z0-9_-]*", tag):
+        return tag
+    parts = re.split("([-_])", tag.lower())
+    for at in range(2, len(parts), 2):
+        if all(len(earlier) != 1 for earlier in parts[:at:2]):
+            part = parts[at]
+            parts[at] = {2: part.upper(), 4: part.capitalize()}.get(len(part), part)
+    return "".join(parts)
+
+
 def node(element):
     attributes = [attribute(name, value) for name, value in element.items() if name != LANG]
     if element.get(RDF + "parseType"):
@@ -83,7 +96,7 @@ def node(element):
         found = resource(attributes) if attributes else Node("text", element.text or "")
     if element.get(LANG) is None:
         return found
-    language = element.get(LANG).lower()
+    language = customary(element.get(LANG))
     need(found.language in (None, language))
     return found._replace(language=language)
 
@@ -94,6 +107,7 @@ def says(xml):
 
 rng = random.Random(16684)
 NAMES = ["e:a", "e:b", "rdf:type", "rdf:value"]
+TAGS = ["en", "EN", "de", "x-default", "", "", "en_us", "EN_US", "en-us", "X_DEFAULT", "en_us.A"]
 
 
 def any_attributes(names):
@@ -107,7 +121,7 @@ def any_children(levels):
 
 
 def any_property(name, levels):
-    language = rng.choice([None] * 5 + ["en", "EN", "de", "x-default", ""])
+    language = rng.choice([None, rng.choice(TAGS)])
     attributes, content = "" if language is None else f" xml:lang='{language}'", ""
     form = rng.randrange(7 if levels > 0 else 3)
     if form < 2:
