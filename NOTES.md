@@ -1,7 +1,7 @@
 # Notes
 
 ## Open questions about the spec
-- **Is `en_US` the same as `en_us`?** We keep each as written, so such files don't match.
+None.
 
 ## Rules that must always hold
 1. Two sidecars that say the same thing come out as the same bytes, however they were spelled.
@@ -23,7 +23,7 @@
   are all kept, in the order that they had.
 - A structure's `rdf:type` is a field, even if it was written as a qualifier or a typed node. It
   stays a qualifier on any other value, or on a structure that has that field already.
-- An `xml:lang` that isn't only letters, digits and hyphens, is kept as it was written.
+- A tag is sorted, and compared with its `rdf:value`'s, in its customary case.
 - `xml:lang` belongs to the property or item that has it, and isn't inherited. On `rdf:value` it
   moves to the property. On `rdf:RDF`, `rdf:Description` or an array's own element, it's refused,
   even if it's empty.

@@ -34,8 +34,11 @@ program has changed it since it was read.
 - An `rdf:Seq` keeps its order. An `rdf:Bag` is sorted, and keeps its repeats.
 - In an `rdf:Alt`, the `x-default` item goes first, and if there's none, the first item stays first.
   The rest are sorted by language tag if all items are tagged texts, and otherwise keep their order.
-- Language tags get their customary case, as in `fr-FR`. An empty one means no language, and is
-  dropped.
+- Language tags get their customary case, as in `fr-FR` or `fr_FR`. An underscore stays an
+  underscore, so those two differ, and `x_default` doesn't mark the default. An empty tag means no
+  language, and is dropped.
+- A tag with any character but ASCII letters, digits, hyphens and underscores is kept as written. So
+  `de_DE.UTF-8` and `de_de.utf-8` don't match.
 - Values are kept character for character.
 - Comments, processing instructions such as `<?xpacket?>`, padding, unused namespace declarations
   and the editor's `x:xmptk` stamp are dropped.
@@ -56,6 +59,9 @@ memory.
   This counts them, and doesn't say where they end up, in what order, or that nothing is added. It
   leaves out empty arrays, structures and tags, text that's empty or only white space, the type that
   a typed node names, and attributes named `rdf:parseType`, `x:xmptk` or `x:xaptk`.
+- **A tag's case.** Two tags of ASCII letters, digits, hyphens and underscores that differ only by
+  case are given the same case. Any other tag is left as it is. Which case that is, and that the
+  reader gives it to every tag, are only tested.
 - **Ordering loses nothing.** At any depth, each value stays under its own property with its own
   language tag and qualifiers. Each array keeps its kind and its items, even if it has none. An
   ordered array keeps its order, and an alternative array begins with its default.
@@ -81,7 +87,7 @@ The check uses the same reader as the input does, so it can't see a mistake of t
 - That the readers take every equivalent spelling for the same thing, and put each value, even an
   empty one, in the right place and order. Generated sidecars are spelled in random ways, and
   compared with a slow model. Random mixtures of types, qualifiers and language tags are compared
-  with a second one.
+  with a second one. Both cover an empty tag being the same as none.
 - That the XML reader loses and alters nothing. Every character that XML allows, and damaged copies
   of the examples, are compared with expat, another XML parser. Stray attributes, text and elements
   are tried on every kind of element.

@@ -105,7 +105,7 @@
             <ns1:q>0</ns1:q>
           </rdf:li>
           <rdf:li xml:lang="en-GB">rose</rdf:li>
-          <rdf:li xml:lang="en_gb">rose</rdf:li>
+          <rdf:li xml:lang="en_GB">rose</rdf:li>
           <rdf:li xml:lang="x-default">rose</rdf:li>
           <rdf:li>rose </rdf:li>
           <rdf:li>roses</rdf:li>

@@ -3,32 +3,42 @@
 // Marks the translation to show when the reader's language isn't offered.
 pub const default_tag = "x-default"
 
-// Returns the tag in its customary case, as in zh-Hant-TW. What isn't a tag is left as it is.
+const separators = ascii_set("-_")
+
+// Returns the tag in its customary case, as in zh-Hant-TW. An underscore counts as a hyphen does,
+// and stays an underscore. What isn't a tag is left as it is.
 pub fn canonical_case(tag: Str) -> Text {
   claim without_case(result) == without_case(tag)
   claim if not is_tag(tag) { result == tag }
 
-  if not tag.bytes.all(byte => byte.is_letter() or byte.is_digit() or byte == '-') { return tag }
-  var subtags = List<Text>(), is_extension = false
-  for subtag in tag.split('-') {
-    invariant _rest.remaining() == tag.parts('-')[subtags.size..]
-
-    // Each subtag so far differs from the one that was written only by its case.
-    invariant every i in 0..subtags.size {
-      without_case(subtags[i]) == without_case(tag.parts('-')[i])
-    }
-
-    lower = subtag.lower_ascii()
-    is_extension = is_extension or subtag.size == 1
-    subtags.push(match subtag.size {
-      2 if not subtags.is_empty() and not is_extension => subtag.upper_ascii()
-      4 if not subtags.is_empty() and not is_extension => subtag[..1].upper_ascii() + lower[1..]
-      else => lower
-    })
+  if not tag.bytes.all(byte => byte.is_letter() or byte.is_digit() or separators.has(byte)) {
+    return tag
   }
 
-  proof joining_keeps_letters(subtags.map(subtag => subtag.bytes), tag.parts('-'))
-  subtags.join("-")
+  with_capitals(tag.lower_ascii())
+}
+
+// Gives a region two capitals and a script one. Neither comes first, or after a one-letter subtag.
+fn with_capitals(lower: Str) -> Text {
+  claim without_case(result) == without_case(lower)
+
+  var cased = "", is_extension = false
+  while cased.size < lower.size {
+    invariant cased.size <= lower.size
+      and without_case(cased) == without_case(lower.bytes[..cased.size])
+
+    (subtag, rest) = lower[cased.size..].cut_in(separators)
+    is_extension = is_extension or subtag.size == 1
+    cased.add(match subtag.size {
+      2 if not cased.is_empty() and not is_extension => subtag.upper_ascii()
+      4 if not cased.is_empty() and not is_extension => subtag[..1].upper_ascii() + subtag[1..]
+      else => subtag
+    })
+
+    if rest is not none { cased.push(lower[cased.size]) }
+  }
+
+  cased
 }
 
 pub spec fn without_case(tag: [u8]) -> [u8] { tag.map(byte => byte.lower_ascii()) }
@@ -42,19 +52,16 @@ pub proof fn the_case_of_a_tag_leaves_no_trace(a: Str, b: Str) {
   claim canonical_case(a) == canonical_case(b)
 }
 
-proof fn joining_keeps_letters(a: [[u8]], b: [[u8]]) {
-  require a.size == b.size, every i in 0..a.size { without_case(a[i]) == without_case(b[i]) }
-  claim without_case(a.join(['-'])) == without_case(b.join(['-']))
-
-  if a.size > 1 { joining_keeps_letters(a[..a.size - 1], b[..b.size - 1]) }
-}
-
 expect canonical_case("EN-gb") == "en-GB"
 expect canonical_case("ZH-hANT-tw") == "zh-Hant-TW"
 expect canonical_case("X-Default") == "x-default"
 expect canonical_case("az-latn-X-LATN-CA") == "az-Latn-x-latn-ca"
 expect canonical_case("de-CH-1996") == "de-CH-1996"
 expect canonical_case("en_US") == "en_US"
+expect canonical_case("ZH_hant-tw_X_CA") == "zh_Hant-TW_x_ca"
+expect canonical_case("-EN__gb_") == "-EN__GB_"
+expect canonical_case("DE_de.utf-8") == "DE_de.utf-8"
+expect canonical_case("É_fr") == "É_fr"
 expect canonical_case("") == ""
 
 test "only the case changes, and only once" (tag: Text) {
