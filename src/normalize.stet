@@ -33,12 +33,7 @@ fn read_sidecar(sidecar: [u8]) -> Packet {
 }
 
 pub proof fn a_second_pass_changes_nothing(sidecar: [u8]) {
-  claim if normalize(sidecar) returns once { read_sidecar(once) succeeds }
-
-  // The second pass has to sort too, and no proof can promise it the memory for that.
-  claim if normalize(sidecar) returns once and order.arrange(read_sidecar(once)) returns _ {
-    normalize(once) == once
-  }
+  claim if normalize(sidecar) returns once { normalize(once) returns twice and twice == once }
 
   if read_sidecar(sidecar) returns packet { order.canonical_is_settled(packet) }
 }

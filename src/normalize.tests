@@ -38,6 +38,17 @@ test "the canonical layout" {
 
 expect normalize(rdf_of("")) == normalize(sidecar_of(""))
 
+test "a second pass accepts a packet that's already in order, and changes nothing" {
+  properties = "<e:source>Album 3</e:source><e:format>image/tiff</e:format>"
+  input = rdf_of("<rdf:Description rdf:about='uuid:plate-7'>{properties}</rdf:Description>")
+  once = normalize(input)
+  expect once.contains(`<rdf:Description rdf:about="uuid:plate-7"`)
+  expect once.contains(
+    "<ns1:format>image/tiff</ns1:format>\n      <ns1:source>Album 3</ns1:source>"
+  )
+  expect normalize(once) == once
+}
+
 test "characters that a reader would change are escaped" {
   expect body_of("<e:a> &lt;&amp;]]&gt;\"'\t\r\n&#13;&#233; </e:a>")
     == "<ns1:a> &lt;&amp;]]&gt;\"'\t\n&#xD;é </ns1:a>"
