@@ -48,8 +48,8 @@ NOTES.md has the finer rules.
 ## What's proved, checked and tested
 
 A sidecar is decoded, read as XML, read as RDF, put in order, laid out and written. The proofs don't
-cover the XML reader or the layout, and they say nothing about a run that panics or runs out of
-memory.
+cover the XML reader or the layout. They don't rule out that a first pass panics, or that any run is
+short of memory.
 
 **Proved:**
 - **Decoding.** In a file that's accepted, it drops a leading byte-order mark, turns each line
@@ -75,10 +75,11 @@ memory.
   holds what was read.
 
 **Checked on every run:** the result is read back, and has to be exactly what was to be written, in
-that order. If it weren't, the program would stop with exit code 101 before it wrote anything. It's
-proved that a result which passes this check:
+that order. It's then sorted again, as a second pass would, and has to stay the same. If either
+failed, the program would stop with exit code 101 before it wrote anything. It's proved that a
+result which passes this check:
 - reads as saying what its input did, with every default first
-- is accepted by a second pass, which changes nothing
+- gets through a second pass without a refusal or a panic, and comes out as the same bytes
 - has the same bytes as another result if the two inputs read as saying the same, and only then.
 
 The check uses the same reader as the input does, so it can't see a mistake of the reader's.

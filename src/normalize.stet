@@ -23,6 +23,9 @@ pub fn normalize(sidecar: [u8]) -> Text {
   // Careful: to arrange what's read back would hide a layout that writes things out of order.
   reread = read_sidecar(output) catch _ { panic("the canonical form can't be read back") }
   if reread != packet { panic("the canonical form reads back as something else") }
+
+  // A second pass would sort what was read back, so a sort that fails on it must fail here first.
+  if order.arrange(reread) != packet { panic("a second pass would change the canonical form") }
   output
 }
 
