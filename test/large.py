@@ -51,6 +51,9 @@ check("unordered array", sidecar(f"<e:a>{bag}</e:a>"), b">v<", N)
 captions = array("Alt", each("<rdf:li xml:lang='x-{0}'>v</rdf:li>"))
 check("translations", sidecar(f"<e:a>{captions}</e:a>"), b">v<", N)
 
+tag = "EN" + "_us-LATN" * (4 * N)
+check("one tag", sidecar(f"<e:a xml:lang='{tag}'/>"), b"_US-Latn", 4 * N)
+
 text = "é &amp; <![CDATA[text]]>\r\n" * (4 * N)
 check("one text", sidecar(f"<e:a>{text}</e:a>"), "é &amp; text\n".encode(), 4 * N)
 
