@@ -48,8 +48,8 @@ NOTES.md has the finer rules.
 ## What's proved, checked and tested
 
 A sidecar is decoded, read as XML, read as RDF, put in order, laid out and written. The proofs don't
-cover the XML reader or the layout. They don't rule out that a first pass panics, or that any run is
-short of memory.
+cover the XML reader or the layout. They say nothing about a run that runs out of memory, and only
+the one about a second pass rules out a panic.
 
 **Proved:**
 - **Decoding.** In a file that's accepted, it drops a leading byte-order mark, turns each line
