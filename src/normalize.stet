@@ -37,8 +37,6 @@ fn read_sidecar(sidecar: [u8]) -> Packet {
 
 pub proof fn a_second_pass_changes_nothing(sidecar: [u8]) {
   claim if normalize(sidecar) returns once { normalize(once) returns twice and twice == once }
-
-  if read_sidecar(sidecar) returns packet { order.canonical_is_settled(packet) }
 }
 
 pub proof fn results_match_if_and_only_if_sidecars_say_the_same(a: [u8], b: [u8]) {

@@ -117,6 +117,7 @@ fn sort_alternatives(edit items: List<Node>) {
     items.insert(0, item)
   }
 
+  // The default is now first, and the others are still in their order.
   prove if items.size > 0 {
     items == [(old items)[default_at(old items)]] + (old items).without(default_at(old items))
   }

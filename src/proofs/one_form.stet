@@ -196,7 +196,7 @@ proof fn translations_have_one_form(a: [Node], b: [Node]) {
     prove (x + y)[i].language == tag and (a + b)[i].language == tag and tag != ""
     sequence_has_one_form(tagged(a, tag), tagged(b, tag))
     tags_are_kept(a, tag)
-    tags_are_kept(b, tag)
+    tags_are_kept(b, tag)  // The same goes for the other side.
   }
 }
 

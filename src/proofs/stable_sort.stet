@@ -123,7 +123,7 @@ pub proof fn ties_decide<T: Exact, K: Exact + Ordered>(a: [T], b: [T], key: fn(T
       and identical(with_key(y, key, key(item)), with_key(b, key, key(item)))
   } by {
     ties_keep_their_order(a, key, key(item))
-    ties_keep_their_order(b, key, key(item))
+    ties_keep_their_order(b, key, key(item))  // The same goes for the other side.
   }
 
   if every item in a + b {
