@@ -1,7 +1,10 @@
 # Notes
 
 ## Open questions about the spec
-None.
+- Should `--ignore rdf:about` leave out `rdf:about`? It names the photograph and isn't a property, so
+  today it's always compared. That NAME is accepted, and `rdf:*` only leaves out `rdf:type`.
+- Should a broken link, a pipe or a device whose name ends in `.xmp` be passed over in a folder? Today
+  it counts as a file, which is unreadable if it's paired, so that a lost sidecar gets noticed.
 
 ## Rules that must always hold
 1. Two sidecars that say the same thing come out as the same bytes, however they were spelled.
@@ -12,6 +15,10 @@ None.
 6. What the tool can't represent, it refuses, and tells me the line and column.
 7. A refusal or a failed save never damages a file.
 8. A run in place doesn't undo an edit that another program saves while it's at work.
+9. With nothing ignored, two accepted sidecars show no difference exactly when their canonical forms
+   are the same bytes.
+10. Ignoring one property never hides a difference in another.
+11. Comparing changes no file.
 
 ## Other rules that a user would notice
 - No schema is applied. `True` and `true`, two forms of a date, a text and a URI, or a text and an
@@ -52,3 +59,12 @@ None.
 - A file that's saved while it's read is read again. That misses a change which keeps the file's
   size and modification time.
 - A save keeps the file's permissions. Other hard links to it keep the old contents.
+- In a report, the URI in `{URI}name` is escaped like any other. `--ignore` takes a URI as it is,
+  with no escapes, up to the last `}`.
+- `--ignore` needs an XML name or `*` after the namespace. An empty URI and the prefix `xml` are
+  refused. A NAME that neither sidecar has is accepted.
+- In a report, a file name's byte that isn't UTF-8 is written like `\xff`.
+- A link to a file is followed even if it leads out of its folder. OLD and NEW may themselves be
+  links to folders.
+- A comparison stops with 3 as soon as its report can't be written, even if that's because the reader
+  of a pipe has gone. An empty report is never written, so it can't fail.
