@@ -134,12 +134,12 @@ fn sort_alternatives(edit items: List<Node>) {
 
 fn is_default(item: Node) -> Bool { item.language is some(tag) and tag == default_tag }
 
-fn is_translation(item: Node) -> Bool {
+pub fn is_translation(item: Node) -> Bool {
   item.value is :text(_) and item.language is some(tag) and not tag.is_empty()
 }
 
 // Spells out all of an arranged node, so that only equal nodes tie. Texts sort by code point.
-fn sort_key(node: Node) -> List<Str> {
+pub fn sort_key(node: Node) -> List<Str> {
   claim result == node_words(node)
 
   var key = List<Str>()
