@@ -29,6 +29,9 @@ pub fn normalize(sidecar: [u8]) -> Text {
   output
 }
 
+// Returns what the canonical form says, without laying it out. It refuses what `normalize` does.
+pub fn read_arranged(sidecar: [u8]) -> Packet { order.arrange(read_sidecar(sidecar)) }
+
 // Returns what a sidecar says, in the order that it was written.
 fn read_sidecar(sidecar: [u8]) -> Packet {
   text = source.decode(sidecar)

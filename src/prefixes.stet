@@ -37,6 +37,12 @@ const customary: Map<Text, Text> = Map.of_pairs([
   ("http://www.metadataworkinggroup.com/schemas/regions/", "mwg-rs"),
 ])
 
+// No property is in XML's own namespace, so `xml` doesn't count.
+pub fn customary_for(namespace: Str) -> Text? {
+  if namespace == names.xml_namespace { return none }
+  customary.get(namespace) else built_in.get(namespace)
+}
+
 // `declared` maps each namespace that needs a declaration to its prefix, in the order of the URIs.
 pub type Prefixes { pub readonly declared: Map<Text, Text> }
 

@@ -10,3 +10,12 @@ pub fn rdf_of(descriptions: Str) -> Text {
 pub fn sidecar_of(properties: Str) -> Text {
   rdf_of("<rdf:Description>\n{properties}</rdf:Description>")
 }
+
+// Declares the namespaces of a portrait archive, and puts the properties at line 3, column 1.
+pub fn portrait_of(properties: Str, attributes: Str = "") -> Text {
+  "<rdf:RDF xmlns:rdf='{rdf_namespace}' xmlns:arc='http://archive.example/ns/'"
+    + " xmlns:dc='http://purl.org/dc/elements/1.1/' xmlns:xmp='http://ns.adobe.com/xap/1.0/'"
+    + " xmlns:xmpMM='http://ns.adobe.com/xap/1.0/mm/'"
+    + " xmlns:mwg-rs='http://www.metadataworkinggroup.com/schemas/regions/'>\n"
+    + "<rdf:Description {attributes}>\n{properties}</rdf:Description></rdf:RDF>"
+}
