@@ -1,22 +1,32 @@
 // xmpnorm [FILE] [--output OUT]
+// xmpnorm [FILE] --compare NEW
+part comparing
+
 import cli
 import file_changes { Snapshot }
 import io
 import system
-import ./normalize { normalize }
+import ./changes { Change }
+import ./listing
+import ./model { Packet }
+import ./normalize { normalize, read_arranged }
 import ./source
 
 // Rewrites an XMP sidecar in one canonical form. With no FILE, or with -, it reads standard input.
 data Options {
   file: cli.FileOrDash?,
-  output: cli.FileOrDash?,  // save the result to OUT, which may be FILE, and don't print it
-}
+  output: cli.FileOrDash?,   // save the result to OUT, which may be FILE, and don't print it
+  compare: cli.FileOrDash?,  // print which facts differ between FILE and NEW, and change nothing
+} where compare is none or output is none, "--output can't be used with --compare"
 
-Options is cli.Cli { file as "FILE", output as "-o --output OUT" }
+Options is cli.Cli {
+  file as "FILE", output as "-o --output OUT", compare as "--compare NEW"
+}
 
 const exit_refused: u8 = 1
 const exit_unreadable: u8 = 2
 const exit_unwritable: u8 = 3
+const exit_different: u8 = 4
 
 // Unlike a Reader, a File starts again if another program saves it during the read.
 fn read_input(file: cli.FileOrDash?) -> List<u8> {
@@ -85,9 +95,12 @@ fn write_output(file: cli.FileOrDash?, text: Str) {
 // A claim can't name a callback's calls, so they go through here.
 fn add_piece(add: fn([u8]) fails io.Error, piece: [u8]) { add(piece) }
 
+fn name_of(file: cli.FileOrDash?) -> Text {
+  if file is some(named) and named.path() is not none { "{named.text()}" } else { "<stdin>" }
+}
+
 // Words a refusal as compilers do, so that an editor can jump to the place.
-fn describe(refusal: source.Refusal, file: cli.FileOrDash?) -> Text {
-  name = if file is some(named) and named.path() is not none { "{named.text()}" } else { "<stdin>" }
+fn describe(refusal: source.Refusal, name: Str) -> Text {
   "{name}:{refusal.line}:{refusal.column}: {refusal.message}"
 }
 
@@ -110,11 +123,15 @@ fn main() -> u8 {
 
   // What's written is the normalized input, and it goes where the command line says.
   claim before read_input(file) {
-    any cli.read<Options>(_, _, _, _, _) returned options { file == options.file }
+    any cli.read<Options>(_, _, _, _, _) returned options {
+      file == options.file or (options.compare is not none and file == options.compare)
+    }
   }
 
+  // A comparison never gets as far as this, so it changes no file.
   claim before normalize(sidecar) {
-    any read_input(_) returned input { sidecar == input }
+    (any read_input(_) returned input { sidecar == input })
+      and any cli.read<Options>(_, _, _, _, _) returned options { options.compare is none }
   }
 
   claim before write_output(file, text) {
@@ -135,15 +152,20 @@ fn main() -> u8 {
 
   claim never uses io.save_or_print except [write_output]
   claim never uses Snapshot.replace_if_unchanged except [replace_input]
-  claim never uses Stdout except [write_output, cli.read, cli.report]
+  claim never uses Stdout except [write_output, compare, cli.read, cli.report]
+  claim before compare(_) {
+    any cli.read<Options>(_, _, _, _, _) returned options { options.compare is not none }
+  }
+
   claim write_output.calls.size + replace_input.calls.size <= 1
 
   // cli.report only returns 0 when it has printed the help.
   claim if result == 0 {
-    write_output returned _ or replace_input returned _ or cli.report called
+    write_output returned _ or replace_input returned _ or compare returned 0 or cli.report called
   }
 
   options = cli.read<Options>("xmpnorm") catch e { return cli.report(e) }
+  if options.compare is not none { return compare(options) }
 
   // This is settled before the read, since another program may move the file after it.
   replaces_file = is_regular_file(options.output) catch e { return report_unwritable(e) }
@@ -151,7 +173,7 @@ fn main() -> u8 {
 
   input = read_input(options.file) catch e { return report_unreadable(e) }
   output = normalize(input) catch refusal {
-    return report(exit_refused, describe(refusal, options.file))
+    return report(exit_refused, describe(refusal, name_of(options.file)))
   }
 
   if is_in_place {

@@ -1,0 +1,80 @@
+// These tests run the real main with --compare, on a simulated machine.
+import server/scenarios { CommandResult, run_command, start_command }
+import ./samples { portrait_of }
+
+const album_3: Text = portrait_of("<dc:source>Album 3</dc:source>")
+const album_4: Text = portrait_of("<dc:source>Album 4</dc:source>")
+const album_lines = "- dc:source = \"Album 3\"\n+ dc:source = \"Album 4\"\n"
+const refused: Text = portrait_of("<dc:format rdf:ID='f'>image/tiff</dc:format>")
+
+fn refusal_of(name: Str) -> Text { "xmpnorm: {name}:3:12: XMP can't represent rdf:ID here\n" }
+
+fn with_files(files: [(Str, Str)], scene: fn()) {
+  scenarios.run(main, autostart: false, files: files.map(x => (x.0, x.1.bytes)), scene)
+}
+
+fn with_albums(scene: fn()) {
+  with_files([("3.xmp", album_3), ("4.xmp", album_4), ("bad.xmp", refused)], scene)
+}
+
+fn expect_misuse(command: Str, message: Str) {
+  result = run_command(command, input: album_3)
+  expect result.exit_code == 2 and result.stdout == "" and result.stderr.contains(message)
+}
+
+test "two spellings of the same facts show no difference" with scenarios {
+  older = """
+    <dc:subject><rdf:Bag><rdf:li>fan</rdf:li><rdf:li>portrait</rdf:li></rdf:Bag></dc:subject>
+    <dc:title><rdf:Alt><rdf:li xml:lang="x-default">Woman</rdf:li>
+      <rdf:li xml:lang="fr-FR">Femme</rdf:li></rdf:Alt></dc:title>
+    """
+  newer = """
+    <d:title><rdf:Alt><rdf:li xml:lang="FR-fr">Femme</rdf:li>
+      <rdf:li xml:lang="x-default">Woman</rdf:li></rdf:Alt></d:title>
+    <d:subject><rdf:Bag><rdf:li>portrait</rdf:li><rdf:li>fan</rdf:li></rdf:Bag></d:subject>
+    <k:plate xml:lang="">G-1042</k:plate>
+    """
+  declared = `xmlns:d="http://purl.org/dc/elements/1.1/" xmlns:k="http://archive.example/ns/"`
+  with_files([("new.xmp", portrait_of(newer, declared))], () => {
+    expect run_command("--compare new.xmp", input: portrait_of(older, `arc:plate="G-1042"`))
+      == CommandResult {}
+  })
+}
+
+test "a difference exits with 4, and either side may be standard input" with scenarios {
+  expected = CommandResult { exit_code: 4, stdout: album_lines }
+  with_albums(() => {
+    expect run_command("3.xmp --compare 4.xmp") == expected
+    expect run_command(each("--compare 4.xmp", "- --compare 4.xmp"), input: album_3) == expected
+    expect run_command("3.xmp --compare -", input: album_4) == expected
+  })
+}
+
+test "both sides' failures are reported, and unreadable outranks refused" with scenarios {
+  missing = "xmpnorm: \"x\": no such file or folder\n"
+  with_albums(() => {
+    expect run_command("3.xmp --compare bad.xmp")
+      == CommandResult { exit_code: 1, stderr: refusal_of("bad.xmp") }
+    expect run_command("bad.xmp --compare -", input: refused)
+      == CommandResult { exit_code: 1, stderr: refusal_of("bad.xmp") + refusal_of("<stdin>") }
+    expect run_command("x --compare bad.xmp")
+      == CommandResult { exit_code: 2, stderr: missing + refusal_of("bad.xmp") }
+    expect run_command("bad.xmp --compare x")
+      == CommandResult { exit_code: 2, stderr: refusal_of("bad.xmp") + missing }
+  })
+}
+
+test "standard input twice, or --output, compares nothing" with scenarios {
+  with_albums(() => {
+    expect_misuse(each("--compare -", "- --compare -"), "only one side can be standard input")
+    expect_misuse("3.xmp --compare 4.xmp -o {each("-", "3.xmp")}", "can't be used with --compare")
+  })
+}
+
+test "a report whose reader has gone exits with 3" with scenarios {
+  with_albums(() => {
+    process = start_command("3.xmp --compare 4.xmp")
+    process.close_output()
+    expect process.wait_for_exit(1m) == 3
+  })
+}
