@@ -9,7 +9,7 @@ table Outcome | exit_code: u8 {
   unreadable  | exit_unreadable
 }
 
-type Comparison { outcome: Outcome = :same }
+type Comparison { ignored: List<Pattern>, outcome: Outcome = :same }
 
 const print_after_bytes = 65_536
 
@@ -17,13 +17,24 @@ fn compare(options: Options) -> u8 {
   claim never uses files except [files.read]
 
   if options.file?.path() is none and options.compare?.path() is none {
-    return cli.report(cli.invalid("xmpnorm", "only one side can be standard input"))
+    return report_misuse("only one side can be standard input")
   }
 
-  var comparison = Comparison {}
+  var ignored = List<Pattern>()
+  for name in options.ignore {
+    pattern = ignoring.parse(name) else return report_misuse(
+      "--ignore takes a customary prefix:name or \{URI}name, and not {name}"
+    )
+
+    ignored.push(pattern)
+  }
+
+  var comparison = Comparison { ignored }
   comparison.files(options.file, options.compare) catch e { return report_unwritable(e) }
   comparison.outcome.exit_code
 }
+
+fn report_misuse(message: LogLine) -> u8 { cli.report(cli.invalid("xmpnorm", message)) }
 
 fn Comparison.files(edit self, old_file: cli.FileOrDash?, new_file: cli.FileOrDash?) {
   older = @load(name_of(old_file), () => read_input(old_file))
@@ -38,10 +49,12 @@ fn Comparison.load(edit self, name: Str, read_bytes: fn() -> List<u8> fails io.E
     return none
   }
 
-  read_arranged(sidecar) catch refusal {
+  packet = read_arranged(sidecar) catch refusal {
     @report_failure(:refused, describe(refusal, name))
     return none
   }
+
+  ignoring.leave_out(@ignored, packet)
 }
 
 fn Comparison.print_changes(edit self, older: Packet?, newer: Packet?) {

@@ -78,3 +78,60 @@ test "a report whose reader has gone exits with 3" with scenarios {
     expect process.wait_for_exit(1m) == 3
   })
 }
+
+test "--ignore leaves out top-level properties, and no field of the same name" with scenarios {
+  older = portrait_of(
+    `<arc:scan xmp:MetadataDate="2026-03-01"/>`,
+    `xmp:MetadataDate="2026-03-01" xmp:ModifyDate="2026-03-01"`
+      + ` xmpMM:InstanceID="1" arc:batch="1" xmp:Rating="4"`,
+  )
+  newer = portrait_of(
+    `<arc:scan xmp:MetadataDate="2026-09-01"/>`
+      + `<xmpMM:History><rdf:Seq><rdf:li>saved</rdf:li></rdf:Seq></xmpMM:History>`,
+    `xmp:MetadataDate="2026-09-01" xmp:ModifyDate="2026-09-01"`
+      + ` xmpMM:InstanceID="2" arc:batch="2" xmp:Rating="5"`,
+  )
+  command = "old.xmp --compare new.xmp --ignore xmpMM:* --ignore xmp:MetadataDate"
+    + ` --ignore {http://ns.adobe.com/xap/1.0/}ModifyDate`
+    + ` --ignore {http://archive.example/ns/}batch --ignore dc:title`
+  expected = """
+    - \{http://archive.example/ns/}scan/xmp:MetadataDate = "2026-03-01"
+    + \{http://archive.example/ns/}scan/xmp:MetadataDate = "2026-09-01"
+    - xmp:Rating = "4"
+    + xmp:Rating = "5"
+    """
+  with_files([("old.xmp", older), ("new.xmp", newer)], () => {
+    expect run_command(command) == CommandResult { exit_code: 4, stdout: "{expected}\n" }
+  })
+}
+
+test "--ignore needs the whole namespace and the whole name to match" with scenarios {
+  with_albums(() => {
+    expect run_command("3.xmp --compare 4.xmp --ignore dc:source") == CommandResult {}
+    near = each("dc:sourc", "dc:sources", "dc:Source", "dcterms:source", `{http://purl.org/dc/}*`)
+    expect run_command("3.xmp --compare 4.xmp --ignore {near}")
+      == CommandResult { exit_code: 4, stdout: album_lines }
+  })
+}
+
+test "rdf:about isn't a property, so it can't be ignored" with scenarios {
+  older = portrait_of("<dc:source>Album 3</dc:source>", "rdf:about='a' rdf:type='t'")
+  with_albums(() => {
+    expect run_command("--compare 3.xmp --ignore rdf:* --ignore rdf:about", input: older)
+      == CommandResult { exit_code: 4, stdout: "- rdf:about = \"a\"\n+ rdf:about = \"\"\n" }
+  })
+}
+
+test "a problem inside an ignored property is still refused" with scenarios {
+  with_albums(() => {
+    expect run_command("3.xmp --compare bad.xmp --ignore dc:*")
+      == CommandResult { exit_code: 1, stderr: refusal_of("bad.xmp") }
+  })
+}
+
+test "a wrong NAME, or --ignore without --compare, compares nothing" with scenarios {
+  with_albums(() => {
+    expect_misuse("3.xmp --compare 4.xmp --ignore ns1:plate", "ns1:plate")
+    expect_misuse("3.xmp --ignore dc:title", "--ignore needs --compare")
+  })
+}

@@ -1,12 +1,13 @@
 // xmpnorm [FILE] [--output OUT]
-// xmpnorm [FILE] --compare NEW
+// xmpnorm [FILE] --compare NEW [--ignore NAME]...
 part comparing
 
 import cli
 import file_changes { Snapshot }
 import io
 import system
-import ./changes { Change }
+import ./changes
+import ./ignoring { Pattern }
 import ./listing
 import ./model { Packet }
 import ./normalize { normalize, read_arranged }
@@ -15,12 +16,15 @@ import ./source
 // Rewrites an XMP sidecar in one canonical form. With no FILE, or with -, it reads standard input.
 data Options {
   file: cli.FileOrDash?,
-  output: cli.FileOrDash?,   // save the result to OUT, which may be FILE, and don't print it
+  output: cli.FileOrDash?,  // save the result to OUT, which may be FILE, and don't print it
   compare: cli.FileOrDash?,  // print which facts differ between FILE and NEW, and change nothing
-} where compare is none or output is none, "--output can't be used with --compare"
+  ignore: List<Text>,  // don't compare this property: prefix:name or {URI}name, where name may be *
+}
+  where compare is none or output is none, "--output can't be used with --compare",
+    compare is not none or ignore.is_empty(), "--ignore needs --compare"
 
 Options is cli.Cli {
-  file as "FILE", output as "-o --output OUT", compare as "--compare NEW"
+  file as "FILE", output as "-o --output OUT", compare as "--compare NEW", ignore as "--ignore NAME"
 }
 
 const exit_refused: u8 = 1

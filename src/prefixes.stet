@@ -43,6 +43,11 @@ pub fn customary_for(namespace: Str) -> Text? {
   customary.get(namespace) else built_in.get(namespace)
 }
 
+pub fn namespace_for(prefix: Str) -> Text? {
+  known = built_in.keys() + customary.keys()
+  try known.first_where(namespace => customary_for(namespace) == prefix)
+}
+
 // `declared` maps each namespace that needs a declaration to its prefix, in the order of the URIs.
 pub type Prefixes { pub readonly declared: Map<Text, Text> }
 

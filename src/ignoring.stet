@@ -1,0 +1,56 @@
+// Leaves out the top-level properties that --ignore names.
+import ./model { Packet }
+import ./names { Name }
+import ./prefixes
+
+// With no `local`, it covers all of the namespace.
+pub data Pattern { namespace: Text, local: Text? }
+
+// Reads `prefix:name` or `{URI}name`, where the name may be `*`.
+pub fn parse(text: Str) -> Pattern? {
+  (namespace, local) = try split_name(text)
+  if local == "*" { return Pattern { namespace, local: none } }
+  if is_local_name(local) { Pattern { namespace, local } } else { none }
+}
+
+fn split_name(text: Str) -> (Text, Text)? {
+  if text.strip_prefix("\{") is some(rest) {
+    (uri, local) = rest.cut_last('}')  // A URI may have a brace, but a name can't.
+    if uri.is_empty() { return none }
+    return (uri, try local)
+  }
+
+  (prefix, local) = text.cut(':')
+  (try prefixes.namespace_for(prefix), try local)
+}
+
+fn is_local_name(text: Str) -> Bool {
+  chars = text.char_list()
+  chars is [first, ..]
+    and names.is_start_char(first)
+    and chars.all(char => names.is_name_char(char))
+}
+
+pub fn leave_out(patterns: [Pattern], take packet: Packet) -> Packet {
+  packet.properties.retain(property => not patterns.any(pattern => pattern.covers(property.name)))
+  packet
+}
+
+fn Pattern.covers(self, name: Name) -> Bool {
+  @namespace == name.namespace and (@local is none or @local == name.local)
+}
+
+test "a NAME has a customary prefix or any namespace" {
+  expect parse("dc:title")
+    == Pattern { namespace: "http://purl.org/dc/elements/1.1/", local: "title" }
+  expect parse("rdf:type") == Pattern { namespace: names.rdf_namespace, local: "type" }
+  expect parse("x:*") == Pattern { namespace: names.meta_namespace, local: none }
+  expect parse(`{urn:{a}\n}né-1`) == Pattern { namespace: `urn:{a}\n`, local: "né-1" }
+  expect parse(`{*}*`) == Pattern { namespace: "*", local: none }
+}
+
+test "any other form of NAME is refused" {
+  expect parse(each("", "*", "title", ":title", "*:*", "ns1:plate", "DC:title", "xml:lang")) is none
+  expect parse(each("dc:", "dc:ti*", "dc:a:b", "dc:1a", "dc:a ", "dc:a[1]", "dc:a/dc:b")) is none
+  expect parse(each(`{}a`, `{urn:e}`, `{urn:e`, `urn:e}a`, `{urn:e}dc:a`)) is none
+}
