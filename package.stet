@@ -2,6 +2,8 @@ stet 55 sha384:26ddffcae810c9e652173bd82c143449b901fbec22662ef3d37be99e9c436ea6b
 
 // All that this program may access. If its code needs more, stet check says what to add.
 limits src/main.stet
-  may read $1, $--compare
+  may read anything  // A link in a folder that's compared may lead to a file anywhere.
   may edit $--output
-  only src/main may use files
+  only src/main may use files except files.read
+  only src/main, src/folders may use files.read
+  only src/folders may use system.Path.any_links

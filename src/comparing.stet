@@ -30,16 +30,64 @@ fn compare(options: Options) -> u8 {
   }
 
   var comparison = Comparison { ignored }
-  comparison.files(options.file, options.compare) catch e { return report_unwritable(e) }
+  match (as_folder(options.file), as_folder(options.compare)) {
+    (none, none) => comparison.of_files(options.file, options.compare)
+    (some(old_top), some(new_top)) => comparison.of_folders(old_top, new_top)
+    (none, some(_)) => return report_not_folder(options.file)
+    (some(_), none) => return report_not_folder(options.compare)
+  } catch e {
+    return report_unwritable(e)
+  }
+
   comparison.outcome.exit_code
+}
+
+fn as_folder(side: cli.FileOrDash?) -> Path? {
+  path = try side?.path()
+  if folders.is_folder(path) { path } else { none }
+}
+
+fn report_not_folder(side: cli.FileOrDash?) -> u8 {
+  // It may be a folder's name that's mistyped, or out of reach.
+  if side?.path() is some(path) {
+    _ = io.open(path) catch e { return report_unreadable(e) }
+  }
+
+  report_misuse("a folder can't be compared with the file {name_of(side)}")
 }
 
 fn report_misuse(message: LogLine) -> u8 { cli.report(cli.invalid("xmpnorm", message)) }
 
-fn Comparison.files(edit self, old_file: cli.FileOrDash?, new_file: cli.FileOrDash?) {
+fn Comparison.of_files(edit self, old_file: cli.FileOrDash?, new_file: cli.FileOrDash?) {
   older = @load(name_of(old_file), () => read_input(old_file))
   newer = @load(name_of(new_file), () => read_input(new_file))
-  @print_changes(older, newer)
+  @print_changes("", older, newer)
+}
+
+fn Comparison.of_folders(edit self, old_top: Path, new_top: Path) {
+  (older, newer) = (folders.search(old_top), folders.search(new_top))
+  for e in older.unreadable.values() + newer.unreadable.values() {
+    @report_failure(:unreadable, "{e}")
+  }
+
+  olds = older.sidecars.map(sidecar => sidecar.relative)
+  news = newer.sidecars.map(sidecar => sidecar.relative)
+  for pair in pairing.by_key(olds, news) {
+    match pair {
+      :only_old(i) => if not newer.may_hide(olds[i]) { @print_unpaired("old", olds[i]) }
+      :only_new(j) => if not older.may_hide(news[j]) { @print_unpaired("new", news[j]) }
+      :both(i, j) => {
+        old_packet = @load_found(older.sidecars[i])
+        new_packet = @load_found(newer.sidecars[j])
+        @print_changes("changed: {listing.escape(olds[i])}\n", old_packet, new_packet)
+      }
+    }
+  }
+}
+
+// A pipe in a folder is unreadable, since nobody may ever write to it.
+fn Comparison.load_found(edit self, sidecar: Sidecar) -> Packet? {
+  @load(sidecar.path.display(), () => file_details.open_regular_file(sidecar.path).read_all())
 }
 
 // Returns none for a sidecar that's unreadable or refused, and reports it.
@@ -57,17 +105,22 @@ fn Comparison.load(edit self, name: Str, read_bytes: fn() -> List<u8> fails io.E
   ignoring.leave_out(@ignored, packet)
 }
 
-fn Comparison.print_changes(edit self, older: Packet?, newer: Packet?) {
+fn Comparison.print_changes(edit self, heading: Str, older: Packet?, newer: Packet?) {
   found = changes.between(older else return, newer else return)
   if found.is_empty() { return }
   @record(:different)
-  var pending = ""
+  var pending: Text = heading
   listing.write(found, line => {
     if pending.size >= print_after_bytes { io.write_stdout(replace(edit pending, "")) }
     pending.add(line)
   })
 
   io.write_stdout(pending)
+}
+
+fn Comparison.print_unpaired(edit self, side: Str, relative: [u8]) {
+  @record(:different)
+  io.write_stdout("only in {side}: {listing.escape(relative)}\n")
 }
 
 fn Comparison.report_failure(edit self, outcome: Outcome, message: Str) {

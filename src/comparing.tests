@@ -1,5 +1,5 @@
 // These tests run the real main with --compare, on a simulated machine.
-import server/scenarios { CommandResult, run_command, start_command }
+import server/scenarios { CommandResult, main_host, run_command, start_command }
 import ./samples { portrait_of }
 
 const album_3: Text = portrait_of("<dc:source>Album 3</dc:source>")
@@ -133,5 +133,89 @@ test "a wrong NAME, or --ignore without --compare, compares nothing" with scenar
   with_albums(() => {
     expect_misuse("3.xmp --compare 4.xmp --ignore ns1:plate", "ns1:plate")
     expect_misuse("3.xmp --ignore dc:title", "--ignore needs --compare")
+  })
+}
+
+test "folders pair their sidecars by path, in byte order, and read no unpaired one" with scenarios {
+  respelled = portrait_of("", `xmlns:d="http://purl.org/dc/elements/1.1/" d:source="Album 3"`)
+  files: List<(Str, Str)> = [
+    ("before/a.xmp", album_3),
+    ("after/a.xmp", respelled),
+    ("before/box/p.tif.XMP", album_3),
+    ("after/box/p.tif.XMP", album_4),
+    ("before/box-2.xmp", "not XML"),
+    ("after/box2/q.xmp", album_3),
+    ("after/Z.xmp", album_3),
+    ("before/notes.txt", "one"),
+    ("after/notes.txt", "two"),
+  ]
+  with_files(files, () => {
+    expect run_command("before --compare after") == CommandResult {
+      exit_code: 4,
+      stdout: "only in new: Z.xmp\nonly in old: box-2.xmp\n"
+        + "changed: box/p.tif.XMP\n{album_lines}only in new: box2/q.xmp\n",
+    }
+
+    expect run_command("after --compare after") == CommandResult {}
+  })
+}
+
+test "the other pairs are still compared after a refusal, which sets the exit code" with scenarios {
+  blank = portrait_of("<dc:source/>", `dc:format="image/tiff"`)
+  files: List<(Str, Str)> = [
+    ("before/a.xmp", album_3),
+    ("after/a.xmp", refused),
+    ("before/b.xmp", album_3),
+    ("after/b.xmp", blank),
+  ]
+  with_files(files, () => {
+    expect run_command("before --compare {each("after", "after/")} --ignore dc:format")
+      == CommandResult {
+        exit_code: 1,
+        stdout: "changed: b.xmp\n- dc:source = \"Album 3\"\n+ dc:source = \"\"\n",
+        stderr: refusal_of("after/a.xmp"),
+      }
+  })
+}
+
+fn with_boxes(denied: [Text], scene: fn()) {
+  files: List<(Str, Str)> = [
+    ("a/box/1.xmp", album_3),
+    ("a/box2/1.xmp", album_3),
+    ("a/z.xmp", album_3),
+    ("b/box/1.xmp", album_3),
+    ("b/z.xmp", album_4),
+  ]
+  with_files(files, () => {
+    main_host().edit_disk(disk => { disk.denied = denied })
+    scene()
+  })
+}
+
+fn denial_of(path: Str) -> Text { "xmpnorm: \"{path}\": access is denied\n" }
+
+test "an unreadable file or folder is reported, and the rest is compared" with scenarios {
+  denied = each("a/box", "b/box", "a/box/1.xmp", "b/box/1.xmp")
+  with_boxes([denied], () => {
+    expect run_command("a --compare b") == CommandResult {
+      exit_code: 2,
+      stdout: "only in old: box2/1.xmp\nchanged: z.xmp\n{album_lines}",
+      stderr: denial_of(denied),
+    }
+  })
+}
+
+test "nothing is called missing from an unreadable top folder" with scenarios {
+  denied = each("a", "b")
+  with_boxes([denied], () => {
+    expect run_command("a --compare b") == CommandResult { exit_code: 2, stderr: denial_of(denied) }
+  })
+}
+
+test "a folder against a file compares nothing" with scenarios {
+  with_boxes([], () => {
+    command = each("a --compare b/z.xmp", "a/z.xmp --compare b", "--compare b", "a --compare -")
+    expect_misuse(command, "a folder can't be compared with the file")
+    expect_misuse(each("a --compare c", "c --compare a"), "\"c\": no such file or folder")
   })
 }

@@ -4,20 +4,23 @@ part comparing
 
 import cli
 import file_changes { Snapshot }
+import file_details
 import io
 import system
 import ./changes
+import ./folders { Sidecar }
 import ./ignoring { Pattern }
 import ./listing
 import ./model { Packet }
 import ./normalize { normalize, read_arranged }
+import ./pairing
 import ./source
 
 // Rewrites an XMP sidecar in one canonical form. With no FILE, or with -, it reads standard input.
 data Options {
   file: cli.FileOrDash?,
   output: cli.FileOrDash?,  // save the result to OUT, which may be FILE, and don't print it
-  compare: cli.FileOrDash?,  // print which facts differ between FILE and NEW, and change nothing
+  compare: cli.FileOrDash?,  // print which facts differ between FILE and NEW, or two folders
   ignore: List<Text>,  // don't compare this property: prefix:name or {URI}name, where name may be *
 }
   where compare is none or output is none, "--output can't be used with --compare",

@@ -1,0 +1,88 @@
+#!/usr/bin/env python3
+"""Compares real folders, for what a simulated disk doesn't show: links, pipes and odd names."""
+import os
+import subprocess
+
+
+def write(path, value):
+    os.makedirs(os.path.dirname(path), exist_ok=True)
+    with open(path, "w") as file:
+        file.write(
+            "<RDF xmlns='http://www.w3.org/1999/02/22-rdf-syntax-ns#'>"
+            f"<Description xmlns:d='http://purl.org/dc/elements/1.1/' d:source='{value}'/></RDF>"
+        )
+
+
+def snapshot():
+    paths = [os.path.join(at, name) for at, folders, files in os.walk(".") for name in folders + files]
+    return {path: os.lstat(path).st_ctime_ns for path in paths}
+
+
+def check(old, new, code, output, unreadable=()):
+    before = snapshot()
+    run = subprocess.run([os.environ["PROGRAM"], old, "--compare", new], capture_output=True, timeout=60)
+    assert (run.returncode, run.stdout) == (code, output), run
+    errors = run.stderr.decode().splitlines()
+    assert len(errors) == len(unreadable), run
+    assert all(path in error for path, error in zip(unreadable, errors)), run
+    assert snapshot() == before
+
+
+def changed(name):
+    return b"changed: " + name + b'\n- dc:source = "1"\n+ dc:source = "2"\n'
+
+
+# Links to files are followed, even out of the folder. Links to folders aren't, except at the top.
+for name in ["absolute", "inner", "outer", "box/a"]:
+    write(f"links/old/{name}.xmp", 1)
+write("links/elsewhere/a.xmp", 2)
+write("links/new/target.txt", 2)
+os.symlink(os.path.abspath("links/elsewhere/a.xmp"), "links/new/absolute.xmp")
+os.symlink("target.txt", "links/new/inner.xmp")
+os.symlink("../elsewhere/a.xmp", "links/new/outer.xmp")
+os.symlink("../elsewhere", "links/new/box")
+os.symlink(".", "links/new/circle.xmp")
+os.symlink("new", "links/top")
+expected = changed(b"absolute.xmp") + b"only in old: box/a.xmp\n"
+expected += changed(b"inner.xmp") + changed(b"outer.xmp")
+for new in ["links/new", "links/top", "./links/old/../new/.", os.path.abspath("links/new")]:
+    check("links/old", new, 4, expected)
+
+# A broken link or a pipe is unreadable if it's paired, and otherwise isn't read.
+for name in ["broken", "loop", "pipe", "z"]:
+    write(f"odd/old/{name}.xmp", 1)
+write("odd/new/z.xmp", 2)
+os.symlink("nowhere", "odd/new/broken.xmp")
+os.symlink("loop.xmp", "odd/new/loop.xmp")
+os.mkfifo("odd/new/pipe.xmp")
+os.symlink("nowhere", "odd/new/single.xmp")
+unreadable = ["odd/new/broken.xmp", "odd/new/loop.xmp", "odd/new/pipe.xmp"]
+check("odd/old", "odd/new", 2, b"only in new: single.xmp\n" + changed(b"z.xmp"), unreadable)
+
+# Each name is escaped, and goes in the order of its own bytes.
+names = [
+    (b'\t\n\x1b"\\.xmp', rb'\t\n\u001b\"\\.xmp'),
+    (b"..\\a.xmp", rb"..\\a.xmp"),
+    (b".xmp", b".xmp"),
+    (b"a.xMp", b"a.xMp"),
+    (b"b.xmp/c.xmp", b"b.xmp/c.xmp"),
+    (b"\x9b.xmp", rb"\x9b.xmp"),
+    (b"\xc2\x9b.xmp", rb"\u009b.xmp"),
+    ("\U0010fe9b.xmp".encode(),) * 2,
+    (b"\xff/a.xmp", rb"\xff/a.xmp"),
+]
+for name, _ in names:
+    write(b"names/old/" + name, 1)
+    write(b"names/new/" + name, 2)
+os.mkdir("empty")
+check("names/old", "names/new", 4, b"".join(changed(shown) for _, shown in names))
+check("empty", "names/new", 4, b"".join(b"only in new: %s\n" % shown for _, shown in names))
+check("empty", "empty", 0, b"")
+
+# A report that can't be written outranks an unreadable file, and an empty one can't fail.
+if os.access("/dev/full", os.W_OK):
+    for new, code in [("odd/new", 3), ("empty", 3), ("odd/old", 0)]:
+        with open("/dev/full", "w") as full:
+            command = [os.environ["PROGRAM"], "odd/old", "--compare", new]
+            run = subprocess.run(command, stdout=full, stderr=subprocess.PIPE, timeout=60)
+        assert run.returncode == code, run
