@@ -14,13 +14,14 @@ def write(path, value):
 
 
 def snapshot():
-    paths = [os.path.join(at, name) for at, folders, files in os.walk(".") for name in folders + files]
+    paths = [f"{at}/{name}" for at, folders, files in os.walk(".") for name in folders + files]
     return {path: os.lstat(path).st_ctime_ns for path in paths}
 
 
 def check(old, new, code, output, unreadable=()):
     before = snapshot()
-    run = subprocess.run([os.environ["PROGRAM"], old, "--compare", new], capture_output=True, timeout=60)
+    command = [os.environ["PROGRAM"], old, "--compare", new]
+    run = subprocess.run(command, capture_output=True, timeout=60)
     assert (run.returncode, run.stdout) == (code, output), run
     errors = run.stderr.decode().splitlines()
     assert len(errors) == len(unreadable), run

@@ -17,8 +17,9 @@ def sidecar(properties, attributes=""):
     ).encode()
 
 
-def run(xml):
-    return subprocess.run([os.environ["PROGRAM"]], input=xml, capture_output=True, timeout=120)
+def run(xml, *arguments):
+    command = [os.environ["PROGRAM"], *arguments]
+    return subprocess.run(command, input=xml, capture_output=True, timeout=120)
 
 
 def check(name, xml, marker, count):
@@ -28,6 +29,17 @@ def check(name, xml, marker, count):
     assert first.returncode == 0, (name, first.stderr)
     assert first.stdout.count(marker) == count, name
     assert run(first.stdout).stdout == first.stdout, name
+    compare(f"{name} and its canonical form", xml, first.stdout, 0)
+
+
+def compare(name, old, new, line_count):
+    with open("new.xmp", "wb") as file:
+        file.write(new)
+    start = time.monotonic()
+    report = run(old, "--compare", "new.xmp")
+    print(f"{name}: compared in {time.monotonic() - start:.2f} s")
+    assert report.returncode == (4 if line_count else 0), (name, report.stderr)
+    assert report.stdout.count(b"\n") == line_count, name
 
 
 def each(pattern):
@@ -61,6 +73,24 @@ nested = "v" * (10 * N)
 for _ in range(255):
     nested = array("Bag", f"<rdf:li>{nested}</rdf:li><rdf:li>w</rdf:li>")
 check("deepest nesting", sidecar(f"<e:a>{nested}</e:a>"), b">w<", 255)
+
+
+def compare_edited(name, value, before, after, line_count):
+    old = f"<e:a>{value}</e:a>"
+    compare(name, sidecar(old), sidecar(old.replace(before, after)), line_count)
+
+
+compare_edited("one item of a Bag", bag, "e:b='0'", "e:b='z'", 2)
+compare_edited("every item of a Bag", bag, "'v'", "'w'", 6 * N)
+compare_edited("every item of a Seq", bag.replace("Bag", "Seq"), "'v'", "'w'", 2 * N)
+compare_edited("every tag", captions, "'x-", "'y-", 2 * N)
+compare_edited("the deepest value", nested, "v<", "u<", 2)
+
+copies = array("Bag", each("<rdf:li>v</rdf:li>"))
+compare_edited("one more copy", copies, "<rdf:Bag>", "<rdf:Bag><rdf:li>v</rdf:li>", 1)
+
+fields = f"<rdf:Description>{each('<e:p{0}>v</e:p{0}>')}</rdf:Description>"
+compare_edited("every field's name", fields, "e:p", "e:q", 2 * N)
 
 too_deep = run(sidecar("<e:a rdf:parseType='Resource'>" * N + "</e:a>" * N))
 assert too_deep.returncode == 1 and b"nested too deeply" in too_deep.stderr, too_deep.stderr

@@ -1,0 +1,190 @@
+#!/usr/bin/env python3
+"""Edits random sidecars a little, and checks --compare against a slow model of README.md's rules.
+
+The model works on the canonical forms that the program prints, which it reads with another parser.
+"""
+import os
+import random
+import subprocess
+from collections import namedtuple
+from itertools import zip_longest
+from xml.etree import ElementTree
+
+RDF_URI = "http://www.w3.org/1999/02/22-rdf-syntax-ns#"
+DC_URI = "http://purl.org/dc/elements/1.1/"
+RDF = f"{{{RDF_URI}}}"
+
+# `value` is a line's VALUE. Fields and qualifiers are keyed by namespace and name.
+Node = namedtuple("Node", "value tag fields items qualifiers")
+
+
+def quoted(text):
+    return '"' + text.replace('"', '\\"').replace("\n", "\\n") + '"'
+
+
+def named(elements):
+    return {tuple(element.tag[1:].split("}")): node(element) for element in elements}
+
+
+def node(element):
+    tag = element.get("{http://www.w3.org/XML/1998/namespace}lang")
+    fields, items, qualifiers = {}, [], {}
+    if len(element) and element[0].tag == RDF + "value":
+        element, qualifiers = element[0], named(element[1:])
+    if element.get(RDF + "parseType"):
+        value, fields = "Struct", named(element)
+    elif len(element):
+        value, items = element[0].tag[len(RDF) :], [node(item) for item in element[0]]
+    elif RDF + "resource" in element.attrib:
+        value = "uri " + quoted(element.get(RDF + "resource"))
+    else:
+        value = quoted(element.text or "")
+    return Node(f"{value} @{tag}" if tag else value, tag, fields, items, qualifiers)
+
+
+# An entry is a path and a node. Each way of pairing gives two entries, with None for a missing one.
+def spelled(name):
+    return "dc:" + name[1] if name[0] == DC_URI else "{%s}%s" % name
+
+
+def by_name(old_path, olds, new_path, news):
+    for name in sorted({*olds, *news}):
+        yield [
+            (path + spelled(name), side[name]) if name in side else None
+            for path, side in [(old_path, olds), (new_path, news)]
+        ]
+
+
+def as_seq(olds, news):
+    for end in (0, -1):
+        while olds and news and olds[end][1] == news[end][1]:
+            del olds[end], news[end]
+    return list(zip_longest(olds, news))
+
+
+def as_bag(olds, news):
+    for old in olds[:]:
+        copies = [new for new in news if new[1] == old[1]]
+        if copies:
+            olds.remove(old)
+            news.remove(copies[0])
+    if len(olds) == len(news) == 1:
+        return [(olds[0], news[0])]
+    return [(old, None) for old in olds] + [(None, new) for new in news]
+
+
+def as_alt(olds, news):
+    pairs = list(zip_longest(olds[:1], news[:1]))
+    if not all(item.tag and item.value.startswith('"') for _, item in olds + news):
+        return pairs + as_seq(olds[1:], news[1:])
+    for tag in sorted({item.tag for _, item in olds + news}):
+        pairs += zip_longest(*([x for x in side[1:] if x[1].tag == tag] for side in (olds, news)))
+    return pairs
+
+
+def numbered(path, items):
+    return [(f"{path}[{place}]", item) for place, item in enumerate(items, 1)]
+
+
+def whole(sign, path, found):
+    parts = [(f"{path}/{spelled(name)}", field) for name, field in found.fields.items()]
+    parts += numbered(path, found.items)
+    parts += [(f"{path}/?{spelled(name)}", each) for name, each in found.qualifiers.items()]
+    return f"{sign} {path} = {found.value}\n" + "".join(whole(sign, *part) for part in parts)
+
+
+def lines(old, new):
+    if not old or not new or old[1].value != new[1].value:
+        return (whole("-", *old) if old else "") + (whole("+", *new) if new else "")
+    (old_path, a), (new_path, b) = old, new
+    pair_items = {"Bag": as_bag, "Alt": as_alt}.get(a.value[:3], as_seq)
+    pairs = [
+        *by_name(old_path + "/", a.fields, new_path + "/", b.fields),
+        *pair_items(numbered(old_path, a.items), numbered(new_path, b.items)),
+        *by_name(old_path + "/?", a.qualifiers, new_path + "/?", b.qualifiers),
+    ]
+    return "".join(lines(*pair) for pair in pairs)
+
+
+class Author:
+    """Each choice depends only on the seed and its place, but for a few that are made afresh."""
+
+    def __init__(self, seed, edit_rate):
+        self.seed, self.edit_rate, self.edits = seed, edit_rate, random.Random(seed)
+
+    def pick(self, place, choices):
+        is_edited = self.edits.random() < self.edit_rate
+        return (self.edits if is_edited else random.Random(f"{self.seed}{place}")).choice(choices)
+
+    def properties(self, place, levels):
+        names = [name for name in ["e:b", "dc:a", "e:a"] if self.pick(place + name, [0, 1, 1])]
+        return "".join(self.property(name, f"{place}{name}/", levels) for name in names)
+
+    def property(self, name, place, levels, tags=(None, None, None, "en")):
+        tag = self.pick(place + "tag", tags)
+        attributes = f" xml:lang='{tag}'" if tag else ""
+        if levels < 0 or self.pick(place + "qualified", [0, 0, 0, 0, 1]) == 0:
+            return self.value(name, attributes, place, levels)
+        content = self.value("rdf:value", "", place, levels)
+        content += self.properties(place + "?", levels - 1)
+        return f"<{name}{attributes} rdf:parseType='Resource'>{content}</{name}>"
+
+    def value(self, name, attributes, place, levels):
+        forms = ["text", "Struct", "Bag", "Seq", "Alt", "Alt"] if levels > 0 else ["text"] * 8
+        form = self.pick(place + "form", forms + ["uri"])
+        content = self.pick(place + "text", ["", "a", 'é"&#10;'])
+        if form == "uri":
+            return f"<{name}{attributes} rdf:resource='{content}'/>"
+        if form == "Struct":
+            attributes += " rdf:parseType='Resource'"
+            content = self.properties(place, levels - 1)
+        elif form != "text":
+            shape = [levels - 1]
+            if form == "Alt" and self.pick(place + "translated", [0, 1]):
+                shape = [0, ["x-default", "de", "en", "en-GB"]]
+            slots = [self.pick(f"{place}slot{at}", "--ABC") for at in range(5)]
+            items = [self.property("rdf:li", place + slot, *shape) for slot in slots if slot != "-"]
+            content = f"<rdf:{form}>{''.join(items)}</rdf:{form}>"
+        return f"<{name}{attributes}>{content}</{name}>"
+
+
+def run(*arguments):
+    done = subprocess.run([os.environ["PROGRAM"], *arguments], capture_output=True, timeout=60)
+    assert not done.stderr, done
+    return done.returncode, done.stdout.decode()
+
+
+def save_and_normalize(path, author):
+    properties = author.properties("", 1 + author.seed % 3)
+    with open(path, "w", encoding="utf-8") as file:
+        file.write(
+            f"<rdf:RDF xmlns:rdf='{RDF_URI}' xmlns:dc='{DC_URI}' xmlns:e='urn:e'>"
+            f"<rdf:Description>{properties}</rdf:Description></rdf:RDF>"
+        )
+    return run(path)[1]
+
+
+def expected(forms, ignored):
+    olds, news = (
+        named(each for each in ElementTree.fromstring(form)[0][0] if each.tag not in ignored)
+        for form in forms
+    )
+    report = "".join(lines(*pair) for pair in by_name("", olds, "", news))
+    return 4 if report else 0, report
+
+
+IGNORED = [("{urn:e}a", ["{urn:e}a"]), ("{urn:e}*", ["{urn:e}a", "{urn:e}b"])]
+rounds, matches = int(os.environ.get("ROUNDS", 1000)), 0
+for seed in range(rounds):
+    forms = [
+        save_and_normalize("old", Author(seed, edit_rate=0)),
+        save_and_normalize("new", Author(seed, edit_rate=0.08)),
+    ]
+    found = run("old", "--compare", "new")
+    assert found == expected(forms, []), (forms, found)
+    assert (found == (0, "")) == (forms[0] == forms[1]), (forms, found)
+    matches += forms[0] == forms[1]
+    name, ignored = IGNORED[seed % 2]
+    found = run("old", "--compare", "new", "--ignore", name)
+    assert found == expected(forms, ignored), (forms, name, found)
+assert rounds // 50 < matches < rounds // 2, matches
