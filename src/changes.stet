@@ -13,13 +13,37 @@ pub type Change = removed(Step, Node) | added(Step, Node) | inside(Step, Step, L
 
 type Role = field | qualifier
 
+pub spec fn mentions(changes: [Change], name: Name) -> Bool {
+  any change in changes {
+    first_step(change) is :field(own) | :qualifier(own) and own == name
+  }
+}
+
+pub spec fn first_step(change: Change) -> Step {
+  match change {
+    :removed(step, _) | :added(step, _) | :inside(step, _, _) => step
+  }
+}
+
 pub fn between(older: Packet, newer: Packet) -> List<Change> {
+  claim result.is_empty() == (older == newer)
+  claim every property in older.properties {
+    newer.properties.has(property) or mentions(result, property.name)
+  }
+
+  claim every property in newer.properties {
+    older.properties.has(property) or mentions(result, property.name)
+  }
+
   about: Step = :field(Name { namespace: rdf_namespace, local: "about" })
   of_pair(about, Node { value: :text(older.about) }, about, Node { value: :text(newer.about) })
     + in_properties(:field, older.properties, newer.properties)
 }
 
 fn of_pair(old_step: Step, older: Node, new_step: Step, newer: Node) -> List<Change> {
+  claim result.is_empty() == (older == newer)
+  claim if older != newer { first_step(result[0]) == old_step }
+
   if older == newer { return [] }
   if older.language == newer.language and in_values(older.value, newer.value) is some(in_value) {
     in_qualifiers = in_properties(:qualifier, older.qualifiers, newer.qualifiers)
@@ -43,9 +67,23 @@ fn in_values(older: Value, newer: Value) -> List<Change>? {
 }
 
 fn in_properties(role: Role, olds: [Property], news: [Property]) -> List<Change> {
+  claim result.is_empty() == (olds == news)
+  claim every property in olds { news.has(property) or mentions(result, property.name) }
+  claim every property in news { olds.has(property) or mentions(result, property.name) }
+
   pairs = pairing.by_key(olds.map(each => each.name), news.map(each => each.name))
   var changes = List<Change>()
-  for pair in pairs {
+  for done, pair in pairs {
+    invariant changes.is_empty()
+      == every each in pairs[..done] { each is :both(i, j) and olds[i] == news[j] }
+    invariant every each in pairs[..done] {
+      match each {
+        :only_old(i) => i < olds.size and mentions(changes, olds[i].name)
+        :only_new(j) => j < news.size and mentions(changes, news[j].name)
+        :both(i, j) => olds[i] == news[j] or mentions(changes, olds[i].name)
+      }
+    }
+
     match pair {
       :only_old(i) => changes.push(:removed(role.step(olds[i].name), olds[i].node))
       :only_new(j) => changes.push(:added(role.step(news[j].name), news[j].node))

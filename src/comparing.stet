@@ -132,3 +132,28 @@ fn Comparison.report_failure(edit self, outcome: Outcome, message: Str) {
 fn Comparison.record(edit self, outcome: Outcome) {
   if Int(outcome) > Int(@outcome) { @outcome = outcome }
 }
+
+pub proof fn no_changes_if_and_only_if_the_canonical_forms_match(a: [u8], b: [u8]) {
+  claim if normalize(a) returns from_a
+      and normalize(b) returns from_b
+      and ignoring.leave_out([], read_arranged(a)) returns older
+      and ignoring.leave_out([], read_arranged(b)) returns newer
+      and changes.between(older, newer) returns found {
+    found.is_empty() == (from_a == from_b)
+  }
+}
+
+pub proof fn ignoring_hides_no_other_property(
+  a: Packet,
+  b: Packet,
+  ignored: [Pattern],
+  property: Property,
+) {
+  require a.properties.has(property) != b.properties.has(property)
+  require not ignoring.is_ignored(ignored, property.name)
+  claim if ignoring.leave_out(ignored, a) returns older
+      and ignoring.leave_out(ignored, b) returns newer
+      and changes.between(older, newer) returns found {
+    changes.mentions(found, property.name)
+  }
+}

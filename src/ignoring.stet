@@ -31,7 +31,16 @@ fn is_local_name(text: Str) -> Bool {
     and chars.all(char => names.is_name_char(char))
 }
 
+pub spec fn is_ignored(patterns: [Pattern], name: Name) -> Bool {
+  patterns.has(Pattern { namespace: name.namespace, local: name.local })
+    or patterns.has(Pattern { namespace: name.namespace, local: none })
+}
+
 pub fn leave_out(patterns: [Pattern], take packet: Packet) -> Packet {
+  claim result.about == (old packet).about
+  claim result.properties
+    == (old packet).properties.filter(property => not is_ignored(patterns, property.name))
+
   packet.properties.retain(property => not patterns.any(pattern => pattern.covers(property.name)))
   packet
 }

@@ -11,7 +11,7 @@ import ./changes
 import ./folders { Sidecar }
 import ./ignoring { Pattern }
 import ./listing
-import ./model { Packet }
+import ./model { Packet, Property }
 import ./normalize { normalize, read_arranged }
 import ./pairing
 import ./source

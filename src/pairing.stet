@@ -3,10 +3,43 @@
 // These hold positions in the two lists, from 0.
 pub type Pair = both(Size, Size) | only_old(Size) | only_new(Size)
 
+// No entry of either list is left out.
+pub spec fn covers(pairs: [Pair], old_size: Int, new_size: Int) -> Bool {
+  (every at in 0..old_size {
+    any pair in pairs { pair is :both(i, _) | :only_old(i) and i == at }
+  })
+    and every at in 0..new_size {
+      any pair in pairs { pair is :both(_, j) | :only_new(j) and j == at }
+    }
+}
+
+pub spec fn all_are_paired(pairs: [Pair]) -> Bool {
+  every pair in pairs { pair is :both(_, _) }
+}
+
+// Each entry is paired with the one at the same position.
+pub spec fn is_in_step(pairs: [Pair], old_size: Int, new_size: Int) -> Bool {
+  pairs.size == old_size
+    and pairs.size == new_size
+    and every at in 0..pairs.size { pairs[at] is :both(i, j) and i == at and j == at }
+}
+
 // Merges two sorted lists. Equal keys pair, and repeats pair in turn.
 pub fn by_key<K: Ordered + Equal>(olds: [K], news: [K]) -> List<Pair> {
+  claim covers(result, olds.size, news.size)
+  claim every pair in result {
+    if pair is :both(a, b) { a < olds.size and b < news.size and olds[a] == news[b] }
+  }
+
+  claim if all_are_paired(result) { is_in_step(result, olds.size, news.size) }
+  claim if olds == news { all_are_paired(result) }
+
   var pairs = List<Pair>(), i = 0, j = 0
   while i < olds.size or j < news.size {
+    invariant covers(pairs, i, j)
+    invariant if all_are_paired(pairs) { is_in_step(pairs, i, j) }
+    invariant if olds == news { all_are_paired(pairs) }
+
     if i < olds.size and j < news.size and olds[i] == news[j] {
       pairs.push(:both(i, j))
       i += 1
