@@ -66,5 +66,7 @@
 - In a report, a file name's byte that isn't UTF-8 is written like `\xff`.
 - A link to a file is followed even if it leads out of its folder. OLD and NEW may themselves be
   links to folders.
+- A name in a folder that can't even be looked up is reported as unreadable, whatever its ending and
+  even if it's unpaired, since it may be a folder.
 - A comparison stops with 3 as soon as its report can't be written, even if that's because the reader
   of a pipe has gone. An empty report is never written, so it can't fail.

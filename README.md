@@ -1,9 +1,9 @@
 # xmpnorm
 
 Rewrites an XMP sidecar (ISO 16684-1) in one canonical form. Files that say the same thing come out
-as the same bytes, whichever editor wrote them, so `cmp` and `diff` can compare them. It handles
-simple values, structures, qualifiers, and ordered, unordered and alternative arrays, in any
-namespace. It reads UTF-8 sidecars, and not metadata inside images.
+as the same bytes, whichever editor wrote them, so `cmp` and `diff` can compare them, and `--compare`
+says which facts differ. It handles simple values, structures, qualifiers, and ordered, unordered
+and alternative arrays, in any namespace. It reads UTF-8 sidecars, and not metadata inside images.
 
 ## Running it
 
@@ -23,6 +23,46 @@ examples/canonical.xmp. What can't be represented is refused with its line and c
 The exit code is 1 for a refusal, 2 for a wrong option or a file that can't be read, and 3 if the
 result can't be written. A run in place also exits with 3, and leaves the file alone, if another
 program has changed it since it was read.
+
+## Comparing
+
+`xmpnorm OLD --compare NEW` prints how two canonical forms differ, and changes no file. Either side
+may be `-` for standard input, which is OLD's default.
+
+    $ sed 's/G-1042/G-1043/' examples/studio.xmp | out/xmpnorm examples/catalog.xmp --compare -
+    - {http://archive.example/ns/}plate = "G-1042"
+    + {http://archive.example/ns/}plate = "G-1043"
+
+**Lines** begin with `-` for OLD or `+` for NEW.
+- A name has its customary prefix, or else is `{URI}name`. A path adds `/name` for a field, `/?name`
+  for a qualifier, and `[N]` for an item's place, from 1, in its own side's canonical form.
+- The value is `"text"`, `uri "text"`, `Struct`, `Bag`, `Seq` or `Alt`, and then any ` @tag`.
+- Texts, tags, URIs and file names use the escapes `\\`, `\"`, `\n`, `\r` and `\t`. Other control
+  characters are written like `\u009b`.
+
+**Pairing.** `rdf:about` goes first. Properties, fields and qualifiers pair by name. Anything that's
+unpaired is listed whole: its line, its fields or items, and its qualifiers. So are both sides of a
+pair whose values differ. In any other pair, the parts are compared in that order.
+- In a Seq, equal items cancel from the start, and then from the end. The rest pair in order.
+- In a Bag, equal items cancel copy for copy, earliest first. If just one is left on each side, they
+  pair. Otherwise OLD's are listed, and then NEW's.
+- In an Alt, the defaults pair. If all items are tagged texts, the rest pair by tag, and repeats in
+  turn. Otherwise the rest go as in a Seq.
+
+**`--ignore NAME`** leaves out a top-level property, and may be repeated. NAME is `prefix:name` with
+a customary prefix, or `{URI}name`. The name `*` covers a namespace, as in `--ignore 'xmpMM:*'`. A
+problem inside an ignored property still gets the sidecar refused.
+
+**Two folders** are compared by their files whose names end in `.xmp`, in any case and at any depth.
+Links to files are followed, but links to folders aren't. Files pair by relative path, in byte
+order. A pair that differs prints `changed: PATH` and its lines. An unpaired file isn't read, and
+prints `only in old: PATH` or `only in new: PATH`. Whatever is refused or unreadable is reported,
+and the other pairs are still compared. Nothing is called missing from an unreadable folder.
+
+**The exit code** is the first that applies: 3 if the report can't be written, 2 if anything was
+unreadable, 1 if anything was refused, 4 if anything differs or is unpaired, and otherwise 0. These
+exit with 2 and compare nothing: a folder against a file, standard input twice, `--output` with
+`--compare`, `--ignore` without it, and any other form of NAME.
 
 ## The canonical form
 
@@ -69,10 +109,16 @@ the one about a second pass rules out a panic.
   say the same thing, and only then. So the order of properties, of a Bag's items and of
   translations with different tags makes no difference, except where it picks the default.
   src/meaning.stet defines "say the same", and src/proofs/canonical.stet gives the exact order.
-- **The command** writes only once the sidecar has been accepted. What it prints or hands to the
+- **Normalizing** writes only once the sidecar has been accepted. What it prints or hands to the
   save is exactly the normalized input, once, and it goes to the place that the command line names.
   Once it has found that a run is in place, it only asks for a save on condition that the file still
   holds what was read.
+- **Comparing changes no file.**
+- **Finding differences.** With nothing ignored, none is found between two accepted sidecars exactly
+  when their canonical forms are the same bytes.
+- **Ignoring** drops just the top-level properties with the given namespace and name, or namespace
+  and `*`. If any other property differs, a difference is found under its name. Reading NAME, and
+  turning what's found into lines and an exit code, are only tested.
 
 **Checked on every run:** the result is read back, and has to be exactly what was to be written, in
 that order. It's then sorted again, as a second pass would, and has to stay the same. If either
@@ -99,4 +145,8 @@ The check uses the same reader as the input does, so it can't see a mistake of t
 - That a save leaves the old file or the new one, under simulated kills, power cuts and disk faults.
 - That a run in place is recognized, and keeps an edit that's saved meanwhile. Also that a file
   that's saved while it's read is taken as the old one or the new one.
-- Size. The whole file is held in memory. One with 100,000 properties takes about a second.
+- Which lines a comparison prints, and that each difference gets at least one. Randomly edited
+  sidecars are compared with a slow model.
+- Which files in two folders are compared, and what's reported when some can't be read.
+- Size. The whole file is held in memory. One with 100,000 properties takes about a second, and so
+  does comparing two Bags of 100,000 items.
