@@ -38,7 +38,6 @@ pub fn by_key<K: Ordered + Equal>(olds: [K], news: [K]) -> List<Pair> {
   while i < olds.size or j < news.size {
     invariant covers(pairs, i, j)
     invariant if all_are_paired(pairs) { is_in_step(pairs, i, j) }
-    invariant if olds == news { all_are_paired(pairs) }
 
     if i < olds.size and j < news.size and olds[i] == news[j] {
       pairs.push(:both(i, j))

@@ -84,7 +84,7 @@ proof fn properties_are_spelled_out(a: [Property], after_a: [Str], b: [Property]
   }
 
   if a.size > 0 and b.size > 0 {
-    prove properties_words(a)[1] == properties_words(b)[1]
+    prove properties_words(a)[1] == properties_words(b)[1]  // The namespaces match.
     prove properties_words(a)[2] == properties_words(b)[2]  // So the whole names match.
     node_is_spelled_out(
       a[0].node,
