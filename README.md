@@ -29,9 +29,9 @@ program has changed it since it was read.
 `xmpnorm OLD --compare NEW` prints how two canonical forms differ, and changes no file. Either side
 may be `-` for standard input, which is OLD's default.
 
-    $ sed 's/G-1042/G-1043/' examples/studio.xmp | out/xmpnorm examples/catalog.xmp --compare -
-    - {http://archive.example/ns/}plate = "G-1042"
-    + {http://archive.example/ns/}plate = "G-1043"
+    $ sed 's/glass/film/' examples/studio.xmp | out/xmpnorm examples/catalog.xmp --compare -
+    - {https://archive.example/portraits/}plate/{https://archive.example/portraits/}material = "glass"
+    + {https://archive.example/portraits/}plate/{https://archive.example/portraits/}material = "film"
 
 **Lines** begin with `-` for OLD or `+` for NEW.
 - A name has its customary prefix, or else is `{URI}name`. A path adds `/name` for a field, `/?name`
