@@ -1,10 +1,11 @@
 # Notes
 
 ## Open questions about the spec
-- Should `--ignore rdf:about` leave out `rdf:about`? It names the photograph and isn't a property, so
-  today it's always compared. That NAME is accepted, and `rdf:*` only leaves out `rdf:type`.
-- Should a broken link, a pipe or a device whose name ends in `.xmp` be passed over in a folder? Today
-  it counts as a file, which is unreadable if it's paired, so that a lost sidecar gets noticed.
+- What should a sidecar that uses both of `MicrosoftPhoto`'s URIs get? A prefix can be declared only
+  once, and merging the two would change more than prefixes (rule 3). Today the one with the last
+  slash gets the prefix, and the other is numbered with the unfamiliar ones.
+- Should a report tell those two URIs apart? Today a path has `MicrosoftPhoto` for either, so a
+  property that moves from one to the other prints a `-` and a `+` line that are otherwise the same.
 
 ## Rules that must always hold
 1. Two sidecars that say the same thing come out as the same bytes, however they were spelled.
@@ -19,6 +20,9 @@
    are the same bytes.
 10. Ignoring one property never hides a difference in another.
 11. Comparing changes no file.
+12. A new customary prefix changes only prefixes, and only in sidecars that use its namespace. Any
+    other sidecar is normalized to the same bytes as before.
+13. A difference in `rdf:about` is reported unless `--ignore` names exactly that.
 
 ## Other rules that a user would notice
 - No schema is applied. `True` and `true`, two forms of a date, a text and a URI, or a text and an
@@ -63,6 +67,10 @@
   with no escapes, up to the last `}`.
 - `--ignore` needs an XML name or `*` after the namespace. An empty URI and the prefix `xml` are
   refused. A NAME that neither sidecar has is accepted.
+- In `--ignore`, `MicrosoftPhoto` covers both of its URIs, and `{URI}name` just the one that's given.
+- A sidecar with two different `rdf:about`s is refused even under `--ignore rdf:about`.
+- In a folder, a broken link, a pipe or a device whose name ends in `.xmp` counts as a file, which is
+  unreadable if it's paired.
 - In a report, a file name's byte that isn't UTF-8 is written like `\xff`.
 - A link to a file is followed even if it leads out of its folder. OLD and NEW may themselves be
   links to folders.
