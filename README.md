@@ -85,6 +85,13 @@ exit with 2 and compare nothing: a folder against a file, standard input twice, 
 
 NOTES.md has the finer rules.
 
+**If you keep normalized files to compare byte for byte,** normalize the older ones again. Earlier
+versions numbered the namespaces that now get `acdsee`, `crd`, `darktable`, `digiKam`,
+`MicrosoftPhoto`, `MP`, `MPReg` and `MPRI`. A file that uses any of them gets the new prefixes when
+it's normalized again, and its other `nsN` prefixes may be renumbered. Until then, `cmp` finds it
+different from a fresh result, though `--compare` doesn't. Only prefixes change, and a file that uses
+none of these namespaces keeps its bytes.
+
 ## What's proved, checked and tested
 
 A sidecar is decoded, read as XML, read as RDF, put in order, laid out and written. The proofs don't
@@ -140,8 +147,8 @@ The check uses the same reader as the input does, so it can't see a mistake of t
   are tried on every kind of element.
 - Which files are refused, and at what line and column. Also that a valid file is accepted, and
   passes the check above.
-- That the canonical bytes don't change between versions. The files in golden/ pin the layout, each
-  customary prefix and the sort order.
+- That the canonical bytes don't change between versions, apart from the new prefixes above. The
+  files in golden/ pin the layout, each customary prefix and the sort order.
 - That a save leaves the old file or the new one, under simulated kills, power cuts and disk faults.
 - That a run in place is recognized, and keeps an edit that's saved meanwhile. Also that a file
   that's saved while it's read is taken as the old one or the new one.

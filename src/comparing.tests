@@ -1,6 +1,6 @@
 // These tests run the real main with --compare, on a simulated machine.
 import server/scenarios { CommandResult, main_host, run_command, start_command }
-import ./samples { portrait_of }
+import ./samples { portrait_of, windows_face_of }
 
 const album_3: Text = portrait_of("<dc:source>Album 3</dc:source>")
 const album_4: Text = portrait_of("<dc:source>Album 4</dc:source>")
@@ -111,6 +111,29 @@ test "--ignore needs the whole namespace and the whole name to match" with scena
     near = each("dc:sourc", "dc:sources", "dc:Source", "dcterms:source", `{http://purl.org/dc/}*`)
     expect run_command("3.xmp --compare 4.xmp --ignore {near}")
       == CommandResult { exit_code: 4, stdout: album_lines }
+  })
+}
+
+test "editors' prefixes work in paths and in --ignore, where their URIs do too" with scenarios {
+  declared = `xmlns:d="http://darktable.sf.net/" xmlns:k="http://www.digikam.org/ns/1.0/"`
+  older = portrait_of(
+    windows_face_of("Sitter A"),
+    declared + ` d:xmp_version="4" k:PickLabel="1" k:ColorLabel="0"`,
+  )
+  newer = portrait_of(
+    windows_face_of("Sitter B"),
+    declared + ` d:xmp_version="5" d:history_end="9" k:PickLabel="3" k:ColorLabel="2"`,
+  )
+  color = each(`{http://www.digikam.org/ns/1.0/}ColorLabel`, "digiKam:ColorLabel")
+  expected = """
+    - MP:RegionInfo/MPRI:Regions[1]/MPReg:PersonDisplayName = "Sitter A"
+    + MP:RegionInfo/MPRI:Regions[1]/MPReg:PersonDisplayName = "Sitter B"
+    - digiKam:PickLabel = "1"
+    + digiKam:PickLabel = "3"
+    """
+  with_files([("old.xmp", older), ("new.xmp", newer)], () => {
+    expect run_command("old.xmp --compare new.xmp --ignore darktable:* --ignore {color}")
+      == CommandResult { exit_code: 4, stdout: "{expected}\n" }
   })
 }
 

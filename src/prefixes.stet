@@ -12,8 +12,11 @@ const built_in: Map<Text, Text> = Map.of_pairs([
 const customary: Map<Text, Text> = Map.of_pairs([
   ("http://cipa.jp/exif/1.0/", "exifEX"),
   ("http://creativecommons.org/ns#", "cc"),
+  ("http://darktable.sf.net/", "darktable"),
   ("http://iptc.org/std/Iptc4xmpCore/1.0/xmlns/", "Iptc4xmpCore"),
   ("http://iptc.org/std/Iptc4xmpExt/2008-02-29/", "Iptc4xmpExt"),
+  ("http://ns.acdsee.com/iptc/1.0/", "acdsee"),
+  ("http://ns.adobe.com/camera-raw-defaults/1.0/", "crd"),
   ("http://ns.adobe.com/camera-raw-settings/1.0/", "crs"),
   ("http://ns.adobe.com/exif/1.0/", "exif"),
   ("http://ns.adobe.com/exif/1.0/aux/", "aux"),
@@ -31,9 +34,14 @@ const customary: Map<Text, Text> = Map.of_pairs([
   ("http://ns.adobe.com/xmp/1.0/DynamicMedia/", "xmpDM"),
   ("http://ns.adobe.com/xmp/Identifier/qual/1.0/", "xmpidq"),
   ("http://ns.adobe.com/xmp/sType/Area#", "stArea"),
+  ("http://ns.microsoft.com/photo/1.0/", "MicrosoftPhoto"),
+  ("http://ns.microsoft.com/photo/1.2/", "MP"),
+  ("http://ns.microsoft.com/photo/1.2/t/Region#", "MPReg"),
+  ("http://ns.microsoft.com/photo/1.2/t/RegionInfo#", "MPRI"),
   ("http://ns.useplus.org/ldf/xmp/1.0/", "plus"),
   ("http://purl.org/dc/elements/1.1/", "dc"),
   ("http://purl.org/dc/terms/", "dcterms"),
+  ("http://www.digikam.org/ns/1.0/", "digiKam"),
   ("http://www.metadataworkinggroup.com/schemas/regions/", "mwg-rs"),
 ])
 

@@ -1,6 +1,69 @@
-const stored: [u8] = embed "../golden/prefixes.xmp"
+import ./normalize { normalize }
+import ./samples { portrait_of, windows_face_of }
+
+const stored_files = embed "../golden/"
 
 // golden.tests notices an entry that's changed or removed, and this notices one that's added.
 test "each customary prefix is in a stored file" {
-  for namespace, prefix in customary { expect stored.contains(" xmlns:{prefix}=\"{namespace}\"") }
+  for namespace, prefix in customary {
+    expect stored_files.any(((_, stored)) => stored.contains(" xmlns:{prefix}=\"{namespace}\""))
+  }
+}
+
+// Takes the lines from the first namespace declaration to the last property.
+fn canonical_form_of(body: Str) -> Text {
+  """
+    <?xml version="1.0" encoding="UTF-8"?>
+    <x:xmpmeta xmlns:x="adobe:ns:meta/">
+      <rdf:RDF xmlns:rdf="http://www.w3.org/1999/02/22-rdf-syntax-ns#">
+        <rdf:Description rdf:about=""
+          {body.replace("\n", "\n      ")}
+        </rdf:Description>
+      </rdf:RDF>
+    </x:xmpmeta>
+
+    """
+}
+
+test "a file that was normalized earlier gets the new prefixes, and its numbers close up" {
+  earlier = canonical_form_of("""
+      xmlns:ns1="http://archive.example/ns/"
+      xmlns:ns2="http://darktable.sf.net/"
+      xmlns:ns3="http://studio.example/ns/"
+      xmlns:ns4="http://www.digikam.org/ns/1.0/">
+    <ns1:plate>12</ns1:plate>
+    <ns2:xmp_version>5</ns2:xmp_version>
+    <ns3:room>north</ns3:room>
+    <ns4:PickLabel>3</ns4:PickLabel>
+    """)
+  expect normalize(earlier) == canonical_form_of("""
+      xmlns:ns1="http://archive.example/ns/"
+      xmlns:darktable="http://darktable.sf.net/"
+      xmlns:ns2="http://studio.example/ns/"
+      xmlns:digiKam="http://www.digikam.org/ns/1.0/">
+    <ns1:plate>12</ns1:plate>
+    <darktable:xmp_version>5</darktable:xmp_version>
+    <ns2:room>north</ns2:room>
+    <digiKam:PickLabel>3</digiKam:PickLabel>
+    """)
+}
+
+test "a face that Windows tagged has customary prefixes at every depth" {
+  rating = `xmlns:m="http://ns.microsoft.com/photo/1.0/" m:Rating="75"`
+  expect normalize(portrait_of(windows_face_of("Sitter A"), rating)) == canonical_form_of("""
+      xmlns:MicrosoftPhoto="http://ns.microsoft.com/photo/1.0/"
+      xmlns:MP="http://ns.microsoft.com/photo/1.2/"
+      xmlns:MPReg="http://ns.microsoft.com/photo/1.2/t/Region#"
+      xmlns:MPRI="http://ns.microsoft.com/photo/1.2/t/RegionInfo#">
+    <MicrosoftPhoto:Rating>75</MicrosoftPhoto:Rating>
+    <MP:RegionInfo rdf:parseType="Resource">
+      <MPRI:Regions>
+        <rdf:Bag>
+          <rdf:li rdf:parseType="Resource">
+            <MPReg:PersonDisplayName>Sitter A</MPReg:PersonDisplayName>
+          </rdf:li>
+        </rdf:Bag>
+      </MPRI:Regions>
+    </MP:RegionInfo>
+    """)
 }

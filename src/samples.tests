@@ -19,3 +19,14 @@ pub fn portrait_of(properties: Str, attributes: Str = "") -> Text {
     + " xmlns:mwg-rs='http://www.metadataworkinggroup.com/schemas/regions/'>\n"
     + "<rdf:Description {attributes}>\n{properties}</rdf:Description></rdf:RDF>"
 }
+
+// Returns the property in which Windows names the person in a photograph.
+pub fn windows_face_of(sitter: Str) -> Text {
+  """
+    <a:RegionInfo rdf:parseType="Resource" xmlns:a="http://ns.microsoft.com/photo/1.2/"
+        xmlns:b="http://ns.microsoft.com/photo/1.2/t/RegionInfo#"
+        xmlns:c="http://ns.microsoft.com/photo/1.2/t/Region#">
+      <b:Regions><rdf:Bag><rdf:li c:PersonDisplayName="{sitter}"/></rdf:Bag></b:Regions>
+    </a:RegionInfo>
+    """
+}
