@@ -52,6 +52,7 @@ pair whose values differ. In any other pair, the parts are compared in that orde
 **`--ignore NAME`** leaves out a top-level property, and may be repeated. NAME is `prefix:name` with
 a customary prefix, or `{URI}name`. The name `*` covers a namespace, as in `--ignore 'xmpMM:*'`. A
 problem inside an ignored property still gets the sidecar refused.
+- `MicrosoftPhoto` stands for both of its URIs, here and in a path. `{URI}name` covers just that URI.
 
 **Two folders** are compared by their files whose names end in `.xmp`, in any case and at any depth.
 Links to files are followed, but links to folders aren't. Files pair by relative path, in byte
@@ -71,6 +72,9 @@ exit with 2 and compare nothing: a folder against a file, standard input twice, 
 - Properties, fields and qualifiers are sorted by namespace URI and then by name.
 - Well-known namespaces get their customary prefixes, such as `dc` (src/prefixes.stet lists them).
   Others get `ns1`, `ns2` and so on, in the order of their URIs.
+- `MicrosoftPhoto` is the prefix of `http://ns.microsoft.com/photo/1.0/`, with or without its last
+  slash. The URI is kept as written, so those are two namespaces. In a sidecar that uses both, the
+  one without the slash is numbered with the others.
 - An `rdf:Seq` keeps its order. An `rdf:Bag` is sorted, and keeps its repeats.
 - In an `rdf:Alt`, the `x-default` item goes first, and if there's none, the first item stays first.
   The rest are sorted by language tag if all items are tagged texts, and otherwise keep their order.

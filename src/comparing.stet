@@ -22,11 +22,11 @@ fn compare(options: Options) -> u8 {
 
   var ignored = List<Pattern>()
   for name in options.ignore {
-    pattern = ignoring.parse(name) else return report_misuse(
+    patterns = ignoring.parse(name) else return report_misuse(
       "--ignore takes a customary prefix:name or \{URI}name, and not {name}"
     )
 
-    ignored.push(pattern)
+    ignored += patterns
   }
 
   var comparison = Comparison { ignored }

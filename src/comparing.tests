@@ -137,6 +137,41 @@ test "editors' prefixes work in paths and in --ignore, where their URIs do too" 
   })
 }
 
+const with_slash = "http://ns.microsoft.com/photo/1.0/"
+const no_slash = "http://ns.microsoft.com/photo/1.0"
+
+// Compares two sidecars that have all their facts in their descriptions' attributes.
+fn expect_report(older: Str, newer: Str, options: Str, lines: Str) {
+  with_files([("old.xmp", portrait_of("", older)), ("new.xmp", portrait_of("", newer))], () => {
+    expect run_command("old.xmp --compare new.xmp {options}")
+      == CommandResult { exit_code: if lines.is_empty() { 0 } else { 4 }, stdout: lines }
+  })
+}
+
+test "MicrosoftPhoto stands for either of its URIs, in a path and in --ignore" with scenarios {
+  uri = each(with_slash, no_slash)
+  expect_report(
+    "xmlns:m='{uri}' m:Rating='50' m:LensModel='85 mm'",
+    "xmlns:w='{uri}' w:Rating='75' w:LensModel='105 mm'",
+    "--ignore MicrosoftPhoto:Rating",
+    "- MicrosoftPhoto:LensModel = \"85 mm\"\n+ MicrosoftPhoto:LensModel = \"105 mm\"\n",
+  )
+}
+
+test "MicrosoftPhoto's two URIs differ, and only the prefix ignores both" with scenarios {
+  (removed, added) = ("- MicrosoftPhoto:Rating = \"50\"\n", "+ MicrosoftPhoto:Rating = \"50\"\n")
+  cases: List<(Text, Text)> = [
+    ("", removed + added),
+    ("--ignore \{{no_slash}}Rating", added),
+    ("--ignore \{{with_slash}}*", removed),
+    ("--ignore MicrosoftPhoto:Rating", ""),
+    ("--ignore MicrosoftPhoto:*", ""),
+  ]
+  (options, lines) = each(cases)
+  (older, newer) = ("xmlns:m='{no_slash}' m:Rating='50'", "xmlns:m='{with_slash}' m:Rating='50'")
+  expect_report(older, newer, options, lines)
+}
+
 test "rdf:about isn't a property, so it can't be ignored" with scenarios {
   older = portrait_of("<dc:source>Album 3</dc:source>", "rdf:about='a' rdf:type='t'")
   with_albums(() => {

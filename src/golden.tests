@@ -8,7 +8,7 @@ import ./spellings
 const stored_files = embed "../golden/"
 
 test "a stored canonical file keeps its bytes" {
-  expect stored_files.size == 3
+  expect stored_files.size == 4
   for (_, stored) in stored_files { expect normalize(stored).bytes == stored }
 }
 

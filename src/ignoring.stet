@@ -6,22 +6,26 @@ import ./prefixes
 // With no `local`, it covers all of the namespace.
 pub data Pattern { namespace: Text, local: Text? }
 
-// Reads `prefix:name` or `{URI}name`, where the name may be `*`.
-pub fn parse(text: Str) -> Pattern? {
-  (namespace, local) = try split_name(text)
-  if local == "*" { return Pattern { namespace, local: none } }
-  if is_local_name(local) { Pattern { namespace, local } } else { none }
+// Reads `prefix:name` or `{URI}name`, where the name may be `*`. A prefix gives a pattern for each
+// of its namespaces.
+pub fn parse(text: Str) -> List<Pattern>? {
+  (namespaces, name) = try split_name(text)
+  if name != "*" and not is_local_name(name) { return none }
+  local: Text? = if name == "*" { none } else { name }
+  namespaces.map(namespace => Pattern { namespace, local })
 }
 
-fn split_name(text: Str) -> (Text, Text)? {
+fn split_name(text: Str) -> (List<Text>, Text)? {
   if text.strip_prefix("\{") is some(rest) {
     (uri, local) = rest.cut_last('}')  // A URI may have a brace, but a name can't.
     if uri.is_empty() { return none }
-    return (uri, try local)
+    return ([uri], try local)
   }
 
   (prefix, local) = text.cut(':')
-  (try prefixes.namespace_for(prefix), try local)
+  namespaces = prefixes.namespaces_for(prefix)
+  if namespaces.is_empty() { return none }
+  (namespaces, try local)
 }
 
 fn is_local_name(text: Str) -> Bool {
@@ -51,11 +55,11 @@ fn Pattern.covers(self, name: Name) -> Bool {
 
 test "a NAME has a customary prefix or any namespace" {
   expect parse("dc:title")
-    == Pattern { namespace: "http://purl.org/dc/elements/1.1/", local: "title" }
-  expect parse("rdf:type") == Pattern { namespace: names.rdf_namespace, local: "type" }
-  expect parse("x:*") == Pattern { namespace: names.meta_namespace, local: none }
-  expect parse(`{urn:{a}\n}né-1`) == Pattern { namespace: `urn:{a}\n`, local: "né-1" }
-  expect parse(`{*}*`) == Pattern { namespace: "*", local: none }
+    == [Pattern { namespace: "http://purl.org/dc/elements/1.1/", local: "title" }]
+  expect parse("rdf:type") == [Pattern { namespace: names.rdf_namespace, local: "type" }]
+  expect parse("x:*") == [Pattern { namespace: names.meta_namespace, local: none }]
+  expect parse(`{urn:{a}\n}né-1`) == [Pattern { namespace: `urn:{a}\n`, local: "né-1" }]
+  expect parse(`{*}*`) == [Pattern { namespace: "*", local: none }]
 }
 
 test "any other form of NAME is refused" {

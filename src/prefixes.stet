@@ -8,6 +8,10 @@ const built_in: Map<Text, Text> = Map.of_pairs([
   (names.meta_namespace, "x"),
 ])
 
+// Editors write this URI in two ways. They share a prefix, but are still different namespaces.
+const microsoft_photo = "http://ns.microsoft.com/photo/1.0/"
+const microsoft_photo_no_slash = "http://ns.microsoft.com/photo/1.0"
+
 // Careful: a change here changes the canonical form of files that use the namespace.
 const customary: Map<Text, Text> = Map.of_pairs([
   ("http://cipa.jp/exif/1.0/", "exifEX"),
@@ -34,7 +38,8 @@ const customary: Map<Text, Text> = Map.of_pairs([
   ("http://ns.adobe.com/xmp/1.0/DynamicMedia/", "xmpDM"),
   ("http://ns.adobe.com/xmp/Identifier/qual/1.0/", "xmpidq"),
   ("http://ns.adobe.com/xmp/sType/Area#", "stArea"),
-  ("http://ns.microsoft.com/photo/1.0/", "MicrosoftPhoto"),
+  (microsoft_photo_no_slash, "MicrosoftPhoto"),
+  (microsoft_photo, "MicrosoftPhoto"),
   ("http://ns.microsoft.com/photo/1.2/", "MP"),
   ("http://ns.microsoft.com/photo/1.2/t/Region#", "MPReg"),
   ("http://ns.microsoft.com/photo/1.2/t/RegionInfo#", "MPRI"),
@@ -51,9 +56,9 @@ pub fn customary_for(namespace: Str) -> Text? {
   customary.get(namespace) else built_in.get(namespace)
 }
 
-pub fn namespace_for(prefix: Str) -> Text? {
+pub fn namespaces_for(prefix: Str) -> List<Text> {
   known = built_in.keys() + customary.keys()
-  try known.first_where(namespace => customary_for(namespace) == prefix)
+  known.filter(namespace => customary_for(namespace) == prefix)
 }
 
 // `declared` maps each namespace that needs a declaration to its prefix, in the order of the URIs.
@@ -64,7 +69,10 @@ pub fn Prefixes.new(namespaces: Set<Text>) -> Prefixes {
   var declared = Map<Text, Text>(), unfamiliar = 0
   for namespace in namespaces.keys().sorted() {
     if built_in.has(namespace) { continue }
-    if customary.get(namespace) is some(prefix) {
+
+    // A prefix can only be declared once, so if both of its URIs are used, one has to be numbered.
+    gives_way = namespace == microsoft_photo_no_slash and namespaces.has(microsoft_photo)
+    if not gives_way and customary.get(namespace) is some(prefix) {
       declared[namespace] = prefix
     } else {
       unfamiliar += 1
@@ -80,9 +88,15 @@ pub fn Prefixes.spell(self, name: Name) -> Text {
   "{prefix else panic("every namespace in the packet has a prefix")}:{name.local}"
 }
 
-test "no two namespaces share a prefix" {
+test "no two namespaces share a prefix, apart from MicrosoftPhoto's" {
   all = built_in.values() + customary.values()
-  expect Set.of(all).size == all.size and not all.any(prefix => prefix.starts_with("ns"))
+  expect namespaces_for("MicrosoftPhoto").size == 2
+  expect Set.of(all).size == all.size - 1 and not all.any(prefix => prefix.starts_with("ns"))
+}
+
+test "no prefix is declared twice, even if a sidecar uses every customary namespace" {
+  all = built_in.values() + Prefixes.new(Set.of(customary.keys())).declared.values()
+  expect Set.of(all).size == built_in.size + customary.size
 }
 
 test "unfamiliar namespaces are numbered in the order of their URIs" {

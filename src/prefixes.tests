@@ -67,3 +67,38 @@ test "a face that Windows tagged has customary prefixes at every depth" {
     </MP:RegionInfo>
     """)
 }
+
+test "only MicrosoftPhoto's URI may lack its last slash, and it's kept as it was" {
+  attributes = `xmlns:prefix0="http://ns.microsoft.com/photo/1.0" prefix0:Rating="50"`
+    + ` xmlns:digiKam="http://www.digikam.org/ns/1.0" digiKam:PickLabel="1"`
+    + ` xmlns:c="http://ns.adobe.com/camera-raw-defaults/1.0/" c:CameraProfile="Camera Portrait"`
+    + ` xmlns:a="http://ns.acdsee.com/iptc/1.0/" a:tagged="False"`
+  unused = each("", ` xmlns:MicrosoftPhoto="http://ns.microsoft.com/photo/1.0/"`)
+  expect normalize(portrait_of("", attributes + unused)) == canonical_form_of("""
+      xmlns:acdsee="http://ns.acdsee.com/iptc/1.0/"
+      xmlns:crd="http://ns.adobe.com/camera-raw-defaults/1.0/"
+      xmlns:MicrosoftPhoto="http://ns.microsoft.com/photo/1.0"
+      xmlns:ns1="http://www.digikam.org/ns/1.0">
+    <acdsee:tagged>False</acdsee:tagged>
+    <crd:CameraProfile>Camera Portrait</crd:CameraProfile>
+    <MicrosoftPhoto:Rating>50</MicrosoftPhoto:Rating>
+    <ns1:PickLabel>1</ns1:PickLabel>
+    """)
+}
+
+test "a sidecar with both of MicrosoftPhoto's URIs keeps them apart" {
+  attributes = `xmlns:a="http://ns.microsoft.com/photo/1.0/" a:Rating="75" arc:plate="12"`
+    + ` xmlns:b="http://ns.microsoft.com/photo/1.0" b:Rating="50" xmlns:e="urn:e" e:room="north"`
+  expected = canonical_form_of("""
+      xmlns:ns1="http://archive.example/ns/"
+      xmlns:ns2="http://ns.microsoft.com/photo/1.0"
+      xmlns:MicrosoftPhoto="http://ns.microsoft.com/photo/1.0/"
+      xmlns:ns3="urn:e">
+    <ns1:plate>12</ns1:plate>
+    <ns2:Rating>50</ns2:Rating>
+    <MicrosoftPhoto:Rating>75</MicrosoftPhoto:Rating>
+    <ns3:room>north</ns3:room>
+    """)
+  expect normalize(portrait_of("", attributes)) == expected
+  expect normalize(expected) == expected
+}
