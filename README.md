@@ -53,6 +53,7 @@ pair whose values differ. In any other pair, the parts are compared in that orde
 a customary prefix, or `{URI}name`. The name `*` covers a namespace, as in `--ignore 'xmpMM:*'`. A
 problem inside an ignored property still gets the sidecar refused.
 - `MicrosoftPhoto` stands for both of its URIs, here and in a path. `{URI}name` covers just that URI.
+- `--ignore rdf:about`, in either form of NAME, leaves out `rdf:about`. `rdf:*` doesn't cover it.
 
 **Two folders** are compared by their files whose names end in `.xmp`, in any case and at any depth.
 Links to files are followed, but links to folders aren't. Files pair by relative path, in byte

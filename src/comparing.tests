@@ -172,11 +172,49 @@ test "MicrosoftPhoto's two URIs differ, and only the prefix ignores both" with s
   expect_report(older, newer, options, lines)
 }
 
-test "rdf:about isn't a property, so it can't be ignored" with scenarios {
-  older = portrait_of("<dc:source>Album 3</dc:source>", "rdf:about='a' rdf:type='t'")
+test "--ignore rdf:about leaves it out, on whichever side it's filled in" with scenarios {
+  blank = "rdf:about='' xmlns:m='{with_slash}' m:Rating='50'"
+  filled = "rdf:about='uuid:1' xmlns:m='{with_slash}' m:Rating='75' m:LensModel='85 mm'"
+  (older, newer) = each((blank, filled), (filled, blank))
+  expect_report(older, newer, "--ignore MicrosoftPhoto:* --ignore rdf:about", "")
+}
+
+test "ignoring rdf:about, in either form, hides no property that's named about" with scenarios {
+  expect_report(
+    "rdf:about='uuid:1' arc:about='glass'",
+    "rdf:about='uuid:2' arc:about='film'",
+    each("--ignore rdf:about", `--ignore {http://www.w3.org/1999/02/22-rdf-syntax-ns#}about`),
+    "- \{http://archive.example/ns/}about = \"glass\"\n"
+      + "+ \{http://archive.example/ns/}about = \"film\"\n",
+  )
+}
+
+test "no other NAME hides rdf:about, not even rdf:*" with scenarios {
+  declared = "xmlns:a='http://ns.acdsee.com/iptc/1.0/'"
+  older = portrait_of("", "rdf:about='' {declared} a:about='glass'")
+  newer = portrait_of(
+    `<rdf:type rdf:resource="http://archive.example/ns/Portrait"/>`,
+    "rdf:about='uuid:1' {declared} a:about='film'",
+  )
+  near = each(
+    "",
+    "--ignore rdf:About --ignore rdf:abou --ignore x:about",
+    `--ignore {http://www.w3.org/1999/02/22-rdf-syntax-ns#}*`,
+    `--ignore {http://www.w3.org/1999/02/22-rdf-syntax-ns}about`,
+  )
+  with_files([("old.xmp", older), ("new.xmp", newer)], () => {
+    expect run_command("old.xmp --compare new.xmp --ignore rdf:* --ignore acdsee:about {near}")
+      == CommandResult { exit_code: 4, stdout: "- rdf:about = \"\"\n+ rdf:about = \"uuid:1\"\n" }
+  })
+}
+
+test "a sidecar that's about two things is refused even if rdf:about is ignored" with scenarios {
+  both = samples.rdf_of("<rdf:Description rdf:about='u'/>\n<rdf:Description rdf:about='v'/>")
   with_albums(() => {
-    expect run_command("--compare 3.xmp --ignore rdf:* --ignore rdf:about", input: older)
-      == CommandResult { exit_code: 4, stdout: "- rdf:about = \"a\"\n+ rdf:about = \"\"\n" }
+    expect run_command("--compare 3.xmp --ignore rdf:about", input: both) == CommandResult {
+      exit_code: 1,
+      stderr: "xmpnorm: <stdin>:3:18: rdf:about differs from an earlier one\n",
+    }
   })
 }
 

@@ -1,10 +1,13 @@
-// Leaves out the top-level properties that --ignore names.
+// Leaves out what --ignore names: top-level properties, and rdf:about.
 import ./model { Packet }
 import ./names { Name }
 import ./prefixes
 
 // With no `local`, it covers all of the namespace.
 pub data Pattern { namespace: Text, local: Text? }
+
+// rdf:about isn't a property, so `rdf:*` doesn't cover it, and only this does.
+const about: Pattern = Pattern { namespace: names.rdf_namespace, local: "about" }
 
 // Reads `prefix:name` or `{URI}name`, where the name may be `*`. A prefix gives a pattern for each
 // of its namespaces.
@@ -40,11 +43,18 @@ pub spec fn is_ignored(patterns: [Pattern], name: Name) -> Bool {
     or patterns.has(Pattern { namespace: name.namespace, local: none })
 }
 
+pub spec fn is_about_ignored(patterns: [Pattern]) -> Bool {
+  any pattern in patterns {
+    pattern.namespace == names.rdf_namespace and pattern.local == "about"
+  }
+}
+
 pub fn leave_out(patterns: [Pattern], take packet: Packet) -> Packet {
-  claim result.about == (old packet).about
+  claim result.about == if is_about_ignored(patterns) { "" } else { (old packet).about }
   claim result.properties
     == (old packet).properties.filter(property => not is_ignored(patterns, property.name))
 
+  if patterns.has(about) { packet.about = "" }
   packet.properties.retain(property => not patterns.any(pattern => pattern.covers(property.name)))
   packet
 }
