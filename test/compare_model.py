@@ -13,6 +13,8 @@ from xml.etree import ElementTree
 RDF_URI = "http://www.w3.org/1999/02/22-rdf-syntax-ns#"
 DC_URI = "http://purl.org/dc/elements/1.1/"
 RDF = f"{{{RDF_URI}}}"
+MICROSOFT_URI = "http://ns.microsoft.com/photo/1.0"
+CUSTOMARY = {DC_URI: "dc", MICROSOFT_URI: "MicrosoftPhoto", MICROSOFT_URI + "/": "MicrosoftPhoto"}
 
 # `value` is a line's VALUE. Fields and qualifiers are keyed by namespace and name.
 Node = namedtuple("Node", "value tag fields items qualifiers")
@@ -44,7 +46,7 @@ def node(element):
 
 # An entry is a path and a node. Each way of pairing gives two entries, with None for a missing one.
 def spelled(name):
-    return "dc:" + name[1] if name[0] == DC_URI else "{%s}%s" % name
+    return f"{CUSTOMARY[name[0]]}:{name[1]}" if name[0] in CUSTOMARY else "{%s}%s" % name
 
 
 def by_name(old_path, olds, new_path, news):
@@ -156,24 +158,35 @@ def run(*arguments):
 
 def save_and_normalize(path, author):
     properties = author.properties("", 1 + author.seed % 3)
+    values = {name: author.pick(name, [None, "", "u", "v"]) for name in ["rdf:about", "m:a", "n:a"]}
+    attributes = "".join(f" {name}='{text}'" for name, text in values.items() if text is not None)
     with open(path, "w", encoding="utf-8") as file:
         file.write(
             f"<rdf:RDF xmlns:rdf='{RDF_URI}' xmlns:dc='{DC_URI}' xmlns:e='urn:e'>"
-            f"<rdf:Description>{properties}</rdf:Description></rdf:RDF>"
+            f"<rdf:Description xmlns:m='{MICROSOFT_URI}' xmlns:n='{MICROSOFT_URI}/'{attributes}>"
+            f"{properties}</rdf:Description></rdf:RDF>"
         )
     return run(path)[1]
 
 
 def expected(forms, ignored):
-    olds, news = (
-        named(each for each in ElementTree.fromstring(form)[0][0] if each.tag not in ignored)
-        for form in forms
-    )
+    sides = [ElementTree.fromstring(form)[0][0] for form in forms]
+    olds, news = (named(each for each in side if each.tag not in ignored) for side in sides)
     report = "".join(lines(*pair) for pair in by_name("", olds, "", news))
+    old_about, new_about = (quoted(side.get(RDF + "about")) for side in sides)
+    if old_about != new_about and RDF + "about" not in ignored:
+        report = f"- rdf:about = {old_about}\n+ rdf:about = {new_about}\n{report}"
     return 4 if report else 0, report
 
 
 IGNORED = [("{urn:e}a", ["{urn:e}a"]), ("{urn:e}*", ["{urn:e}a", "{urn:e}b"])]
+ALSO_IGNORED = [
+    ("rdf:about", [RDF + "about"]),
+    (RDF + "about", [RDF + "about"]),
+    ("rdf:*", []),
+    ("MicrosoftPhoto:a", [f"{{{MICROSOFT_URI}}}a", f"{{{MICROSOFT_URI}/}}a"]),
+    (f"{{{MICROSOFT_URI}}}*", [f"{{{MICROSOFT_URI}}}a"]),
+]
 rounds, matches = int(os.environ.get("ROUNDS", 1000)), 0
 for seed in range(rounds):
     forms = [
@@ -185,6 +198,7 @@ for seed in range(rounds):
     assert (found == (0, "")) == (forms[0] == forms[1]), (forms, found)
     matches += forms[0] == forms[1]
     name, ignored = IGNORED[seed % 2]
-    found = run("old", "--compare", "new", "--ignore", name)
-    assert found == expected(forms, ignored), (forms, name, found)
+    other_name, also_ignored = ALSO_IGNORED[seed % 5]
+    found = run("old", "--compare", "new", "--ignore", name, "--ignore", other_name)
+    assert found == expected(forms, ignored + also_ignored), (forms, name, other_name, found)
 assert rounds // 50 < matches < rounds // 2, matches

@@ -49,15 +49,16 @@ expected += changed(b"inner.xmp") + changed(b"outer.xmp")
 for new in ["links/new", "links/top", "./links/old/../new/.", os.path.abspath("links/new")]:
     check("links/old", new, 4, expected)
 
-# A broken link or a pipe is unreadable if it's paired, and otherwise isn't read.
-for name in ["broken", "loop", "pipe", "z"]:
+# A broken link, a pipe or a device is unreadable if it's paired, and otherwise isn't read.
+for name in ["broken", "device", "loop", "pipe", "z"]:
     write(f"odd/old/{name}.xmp", 1)
 write("odd/new/z.xmp", 2)
 os.symlink("nowhere", "odd/new/broken.xmp")
+os.symlink(os.devnull, "odd/new/device.xmp")
 os.symlink("loop.xmp", "odd/new/loop.xmp")
 os.mkfifo("odd/new/pipe.xmp")
 os.symlink("nowhere", "odd/new/single.xmp")
-unreadable = ["odd/new/broken.xmp", "odd/new/loop.xmp", "odd/new/pipe.xmp"]
+unreadable = ["odd/new/broken.xmp", "odd/new/device.xmp", "odd/new/loop.xmp", "odd/new/pipe.xmp"]
 check("odd/old", "odd/new", 2, b"only in new: single.xmp\n" + changed(b"z.xmp"), unreadable)
 
 # Each name is escaped, and goes in the order of its own bytes.
