@@ -129,7 +129,8 @@ the one about a second pass rules out a panic.
 - **Finding differences.** With nothing ignored, none is found between two accepted sidecars exactly
   when their canonical forms are the same bytes.
 - **Ignoring** drops just the top-level properties with the given namespace and name, or namespace
-  and `*`. If any other property differs, a difference is found under its name. Reading NAME, and
+  and `*`. If any other property differs, a difference is found under its name. `rdf:about` is left
+  out if it's named exactly, and otherwise a difference in it is always found. Reading NAME, and
   turning what's found into lines and an exit code, are only tested.
 
 **Checked on every run:** the result is read back, and has to be exactly what was to be written, in
@@ -152,6 +153,7 @@ The check uses the same reader as the input does, so it can't see a mistake of t
   are tried on every kind of element.
 - Which files are refused, and at what line and column. Also that a valid file is accepted, and
   passes the check above.
+- Which prefix each namespace gets, and that the numbered ones have no gaps.
 - That the canonical bytes don't change between versions, apart from the new prefixes above. The
   files in golden/ pin the layout, each customary prefix and the sort order.
 - That a save leaves the old file or the new one, under simulated kills, power cuts and disk faults.

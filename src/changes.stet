@@ -1,6 +1,6 @@
 // Finds how two packets differ. Both have to be in canonical order.
 import ./model { ArrayKind, Node, Packet, Property, Value }
-import ./names { Name, rdf_namespace }
+import ./names { Name, rdf_about }
 import ./order { is_translation, sort_key }
 import ./pairing { Pair }
 
@@ -27,6 +27,7 @@ pub spec fn first_step(change: Change) -> Step {
 
 pub fn between(older: Packet, newer: Packet) -> List<Change> {
   claim result.is_empty() == (older == newer)
+  claim older.about == newer.about or mentions(result, rdf_about)
   claim every property in older.properties {
     newer.properties.has(property) or mentions(result, property.name)
   }
@@ -35,7 +36,7 @@ pub fn between(older: Packet, newer: Packet) -> List<Change> {
     older.properties.has(property) or mentions(result, property.name)
   }
 
-  about: Step = :field(Name { namespace: rdf_namespace, local: "about" })
+  about: Step = :field(rdf_about)
   of_pair(about, Node { value: :text(older.about) }, about, Node { value: :text(newer.about) })
     + in_properties(:field, older.properties, newer.properties)
 }

@@ -157,3 +157,13 @@ pub proof fn ignoring_hides_no_other_property(
     changes.mentions(found, property.name)
   }
 }
+
+pub proof fn only_its_own_name_hides_rdf_about(a: Packet, b: Packet, ignored: [Pattern]) {
+  require a.about != b.about
+  require not ignoring.is_about_ignored(ignored)
+  claim if ignoring.leave_out(ignored, a) returns older
+      and ignoring.leave_out(ignored, b) returns newer
+      and changes.between(older, newer) returns found {
+    changes.mentions(found, names.rdf_about)
+  }
+}

@@ -12,6 +12,7 @@ import ./folders { Sidecar }
 import ./ignoring { Pattern }
 import ./listing
 import ./model { Packet, Property }
+import ./names
 import ./normalize { normalize, read_arranged }
 import ./pairing
 import ./source

@@ -16,6 +16,8 @@ pub const xmlns_namespace = "http://www.w3.org/2000/xmlns/"
 pub const rdf_namespace = "http://www.w3.org/1999/02/22-rdf-syntax-ns#"
 pub const meta_namespace = "adobe:ns:meta/"
 
+pub const rdf_about: Name = Name { namespace: rdf_namespace, local: "about" }
+
 pub fn Name.is_rdf(self, local: Str) -> Bool { @namespace == rdf_namespace and @local == local }
 
 // These are NameStartChar and NameChar from XML 1.0, without the colon.
