@@ -106,11 +106,12 @@ the one about a second pass rules out a panic.
 **Proved:**
 - **Decoding.** In a file that's accepted, it drops a leading byte-order mark, turns each line
   ending into LF, and changes nothing else.
-- **Reading RDF.** These are kept from what the XML reader found, or else the file is refused: each
-  copy of a text or an attribute's value, each language tag apart from its case, and `rdf:about`.
-  This counts them, and doesn't say where they end up, in what order, or that nothing is added. It
-  leaves out empty arrays, structures and tags, text that's empty or only white space, the type that
-  a typed node names, and attributes named `rdf:parseType`, `x:xmptk` or `x:xaptk`.
+- **Reading RDF.** In a file that's accepted, it keeps `rdf:about`, and each copy of each text and
+  attribute value that the XML reader found. Each language tag is kept at least once, apart from its
+  case. These parts are only tested:
+  - that each value keeps its name, its own tag and its place, and each array its kind
+  - that blank texts, empty arrays and structures, and a type given by an element's name are kept
+  - that nothing is added, and what becomes of `rdf:parseType`, `x:xmptk` and `x:xaptk` attributes.
 - **A tag's case.** Two tags of ASCII letters, digits, hyphens and underscores that differ only by
   case are given the same case. Any other tag is left as it is. Which case that is, and that the
   reader gives it to every tag, are only tested.
@@ -118,25 +119,28 @@ the one about a second pass rules out a panic.
   language tag and qualifiers. Each array keeps its kind and its items, even if it has none. An
   ordered array keeps its order, and an alternative array begins with its default.
 - **Ordering leaves no trace.** Two sidecars that have been read are put in the same order if they
-  say the same thing, and only then. So the order of properties, of a Bag's items and of
-  translations with different tags makes no difference, except where it picks the default.
-  src/meaning.stet defines "say the same", and src/proofs/canonical.stet gives the exact order.
+  say the same thing, and only then. So the order of properties and of a Bag's items makes no
+  difference. Nor does that of translations with different tags, unless it picks the default or one
+  of the versions isn't a tagged text. src/meaning.stet defines "say the same", and
+  src/proofs/canonical.stet gives the exact order.
 - **Normalizing** writes only once the sidecar has been accepted. What it prints or hands to the
   save is exactly the normalized input, once, and it goes to the place that the command line names.
-  Once it has found that a run is in place, it only asks for a save on condition that the file still
-  holds what was read.
+  A run that it recognizes as in place only asks for a save on condition that the file still holds
+  what was read.
 - **Comparing changes no file.**
-- **Finding differences.** With nothing ignored, none is found between two accepted sidecars exactly
-  when their canonical forms are the same bytes.
+- **Finding differences.** With nothing ignored, no difference is found between two accepted sidecars
+  if their canonical forms are the same bytes, and one is always found otherwise.
 - **Ignoring** drops just the top-level properties with the given namespace and name, or namespace
   and `*`. If any other property differs, a difference is found under its name. `rdf:about` is left
-  out if it's named exactly, and otherwise a difference in it is always found. Reading NAME, and
-  turning what's found into lines and an exit code, are only tested.
+  out if it's named exactly, and otherwise a difference in it is always found.
 
-**Checked on every run:** the result is read back, and has to be exactly what was to be written, in
-that order. It's then sorted again, as a second pass would, and has to stay the same. If either
-failed, the program would stop with exit code 101 before it wrote anything. It's proved that a
-result which passes this check:
+The last two cover just the step that finds differences. That it's given the files and NAMEs that you
+asked for is only tested. So are the lines and the exit code that report what it found.
+
+**Checked each time it normalizes:** the result is read back, and has to be exactly what was to be
+written, in that order. It's then sorted again, as a second pass would, and has to stay the same. If
+either failed, the program would stop with exit code 101 before it wrote anything. It's proved that
+a result which passes this check:
 - reads as saying what its input did, with every default first
 - gets through a second pass without a refusal or a panic, and comes out as the same bytes
 - has the same bytes as another result if the two inputs read as saying the same, and only then.
