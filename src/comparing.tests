@@ -315,3 +315,43 @@ test "a folder against a file compares nothing" with scenarios {
     expect_misuse(each("a --compare c", "c --compare a"), "\"c\": no such file or folder")
   })
 }
+
+// Each link is its path and its target.
+fn with_links(files: [(Str, Str)], links: [(Path, Path)], scene: fn()) {
+  with_files(files, () => {
+    for (at, target) in links {
+      main_host().run_function(() => file_details.make_symlink(target, at))
+    }
+
+    scene()
+  })
+}
+
+fn folder_link_at(path: Str) -> Text {
+  "xmpnorm: \"{path}\": it's a link to a folder, which wasn't followed\n"
+}
+
+test "linked subfolders are reported, and the other pairs are compared" with scenarios {
+  (last, lines) = each((album_3, ""), (album_4, "changed: z.xmp\n{album_lines}"))
+  files: List<(Str, Str)> = [
+    ("3/a.xmp", album_3),
+    ("4/a.xmp", album_4),
+    ("old/z.xmp", album_3),
+    ("new/z.xmp", last),
+  ]
+  with_links(files, [("old/s", "../3"), ("new/s", "../4")], () => {
+    expect run_command("old --compare new") == CommandResult {
+      exit_code: 2,
+      stdout: lines,
+      stderr: folder_link_at("old/s") + folder_link_at("new/s"),
+    }
+  })
+}
+
+test "nothing is called missing from a linked subfolder" with scenarios {
+  files: List<(Str, Str)> = [("3/a.xmp", album_3), ("old/notes", ""), ("new/s/a.xmp", album_3)]
+  with_links(files, [("old/s", "../3")], () => {
+    expect run_command(each("old --compare new", "new --compare old"))
+      == CommandResult { exit_code: 2, stderr: folder_link_at("old/s") }
+  })
+}
