@@ -1,0 +1,101 @@
+#!/usr/bin/env python3
+"""Draws two trees of files, folders and links, and checks --compare against README.md's rules.
+
+The model asks the system what each name is and where it leads.
+"""
+import os
+import random
+import subprocess
+from collections import Counter
+
+NAMES = ["a.xmp", "b.XMP", "s", "s2"]
+TARGETS = NAMES + [".", "..", "nowhere", "s/a.xmp", "../a.xmp", "s/../a.xmp", "a.xmp/s"]
+
+
+def write(path, value):
+    with open(path, "w") as file:
+        file.write(
+            "<RDF xmlns='http://www.w3.org/1999/02/22-rdf-syntax-ns#'>"
+            f"<Description xmlns:d='http://purl.org/dc/elements/1.1/' d:source='{value}'/></RDF>"
+        )
+
+
+def read(path):
+    with open(path) as file:
+        return file.read().split("'")[-2]
+
+
+def fill(folder, pick, place=""):
+    os.mkdir(folder)
+    outside = [os.path.abspath(path) for path in ["outside", "outside/a.xmp", "outside/nowhere"]]
+    targets = TARGETS + outside + [os.path.relpath(path, folder) for path in outside]
+    targets += [os.path.abspath(f"{folder}/{name}") for name in ["", "a.xmp", "s"]]
+    kinds = [None] * len(NAMES) + ["file"] * 3 + ["link"] + ["folder"] * (place.count("/") < 2)
+    for name in NAMES:
+        path, kind = f"{folder}/{name}", pick(place + name, kinds)
+        if kind == "file":
+            write(path, pick(f"{place}{name} value", "12"))
+        elif kind == "link":
+            os.symlink(pick(f"{place}{name} target", targets), path)
+        elif kind == "folder":
+            fill(path, pick, f"{place}{name}/")
+
+
+def search(top, errors):
+    """Returns the relative paths of the sidecars, and of what wasn't searched."""
+    sidecars, unsearched = set(), set()
+    for folder, subfolders, files in os.walk(top):
+        for name in subfolders + files:
+            path = f"{folder}/{name}"
+            if os.path.islink(path) and os.path.isdir(path):
+                errors[path] = "a link to a folder, which wasn't followed"
+                unsearched.add(os.path.relpath(path, top))
+            elif name in files and name.lower().endswith(".xmp"):
+                sidecars.add(os.path.relpath(path, top))
+    return sidecars, unsearched
+
+
+def expected(old, new):
+    """Returns the report, and some words of the message for each path that's unreadable."""
+    report, errors = "", {}
+    (olds, old_unsearched), (news, new_unsearched) = search(old, errors), search(new, errors)
+    for relative in sorted(olds | news):
+        paths = [f"{old}/{relative}", f"{new}/{relative}"]
+        if any(f"{relative}/".startswith(f"{each}/") for each in old_unsearched | new_unsearched):
+            continue
+        if relative not in olds & news:
+            report += f"only in {'old' if relative in olds else 'new'}: {relative}\n"
+        elif not all(map(os.path.exists, paths)):
+            errors.update({path: "" for path in paths if not os.path.exists(path)})
+        elif read(paths[0]) != read(paths[1]):
+            report += f"changed: {relative}\n"
+            report += '- dc:source = "%s"\n+ dc:source = "%s"\n' % tuple(map(read, paths))
+    return report, errors
+
+
+def check(seed):
+    edits = random.Random(seed)
+
+    def pick(place, choices):
+        is_edited = edits.random() < 0.05
+        return (edits if is_edited else random.Random(f"{seed} {place}")).choice(choices)
+
+    old, new = f"old{seed}", f"new{seed}"
+    fill(old, pick)
+    fill(new, pick)
+    report, errors = expected(old, new)
+    command = [os.environ["PROGRAM"], old, "--compare", new]
+    run = subprocess.run(command, capture_output=True, text=True, timeout=60)
+    assert run.returncode == (2 if errors else 4 if report else 0), (run, report, errors)
+    assert run.stdout == report, (run, report)
+    messages = [line.removeprefix('xmpnorm: "').split('": ') for line in run.stderr.splitlines()]
+    assert sorted(message[0] for message in messages) == sorted(errors), (run, errors)
+    assert all(errors[path] in reason for path, reason in messages), (run, errors)
+    return run.returncode
+
+
+os.mkdir("outside")
+write("outside/a.xmp", 1)
+rounds = int(os.environ.get("ROUNDS", 1000))
+codes = Counter(check(seed) for seed in range(rounds))
+assert all(codes[code] > rounds // 50 for code in (0, 2, 4)), codes
