@@ -23,6 +23,7 @@
 12. A new customary prefix changes only prefixes, and only in sidecars that use its namespace. Any
     other sidecar is normalized to the same bytes as before.
 13. A difference in `rdf:about` is reported unless `--ignore` names exactly that.
+14. Two folders never exit with 0 if a subfolder of either, linked or not, went unsearched.
 
 ## Other rules that a user would notice
 - No schema is applied. `True` and `true`, two forms of a date, a text and a URI, or a text and an
@@ -72,9 +73,8 @@
 - In a folder, a broken link, a pipe or a device whose name ends in `.xmp` counts as a file, which is
   unreadable if it's paired.
 - In a report, a file name's byte that isn't UTF-8 is written like `\xff`.
-- A link to a file is followed even if it leads out of its folder. OLD and NEW may themselves be
-  links to folders.
+- A link to a file is followed even if it leads out of its folder.
 - A name in a folder that can't even be looked up is reported as unreadable, whatever its ending and
-  even if it's unpaired, since it may be a folder.
+  even if it's unpaired, since it may be a folder. So is a link that leads into a closed folder.
 - A comparison stops with 3 as soon as its report can't be written, even if that's because the reader
   of a pipe has gone. An empty report is never written, so it can't fail.

@@ -56,10 +56,12 @@ problem inside an ignored property still gets the sidecar refused.
 - `--ignore rdf:about`, in either form of NAME, leaves out `rdf:about`. `rdf:*` doesn't cover it.
 
 **Two folders** are compared by their files whose names end in `.xmp`, in any case and at any depth.
-Links to files are followed, but links to folders aren't. Files pair by relative path, in byte
-order. A pair that differs prints `changed: PATH` and its lines. An unpaired file isn't read, and
-prints `only in old: PATH` or `only in new: PATH`. Whatever is refused or unreadable is reported,
-and the other pairs are still compared. Nothing is called missing from an unreadable folder.
+Files pair by relative path, in byte order. A pair that differs prints `changed: PATH` and its
+lines. An unpaired file isn't read, and prints `only in old: PATH` or `only in new: PATH`. Whatever
+is refused or unreadable is reported, and the other pairs are still compared. Nothing is called
+missing from an unreadable folder.
+- Links to files are followed. A link to a folder isn't, and is reported as an unreadable folder,
+  whatever its name and even if it's unpaired. OLD and NEW may be links themselves.
 
 **The exit code** is the first that applies: 3 if the report can't be written, 2 if anything was
 unreadable, 1 if anything was refused, 4 if anything differs or is unpaired, and otherwise 0. These
@@ -165,6 +167,7 @@ The check uses the same reader as the input does, so it can't see a mistake of t
   that's saved while it's read is taken as the old one or the new one.
 - Which lines a comparison prints, and that each difference gets at least one. Randomly edited
   sidecars are compared with a slow model.
-- Which files in two folders are compared, and what's reported when some can't be read.
+- Which files in two folders are compared, and what's reported when some can't be read or a
+  subfolder isn't searched. Random trees with links are compared with a slow model.
 - Size. The whole file is held in memory. One with 100,000 properties takes about a second, and so
   does comparing two Bags of 100,000 items.

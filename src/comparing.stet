@@ -66,8 +66,8 @@ fn Comparison.of_files(edit self, old_file: cli.FileOrDash?, new_file: cli.FileO
 
 fn Comparison.of_folders(edit self, old_top: Path, new_top: Path) {
   (older, newer) = (folders.search(old_top), folders.search(new_top))
-  for e in older.unreadable.values() + newer.unreadable.values() {
-    @report_failure(:unreadable, "{e}")
+  for message in older.unreadable.values() + newer.unreadable.values() {
+    @report_failure(:unreadable, message)
   }
 
   olds = older.sidecars.map(sidecar => sidecar.relative)

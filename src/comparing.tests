@@ -355,3 +355,12 @@ test "nothing is called missing from a linked subfolder" with scenarios {
       == CommandResult { exit_code: 2, stderr: folder_link_at("old/s") }
   })
 }
+
+test "a link into a closed folder is reported, since it may lead to a folder" with scenarios {
+  files: List<(Str, Str)> = [("closed/s/a.xmp", album_3), ("old/notes", ""), ("new/notes", "")]
+  with_links(files, [("old/s", "../closed/s")], () => {
+    main_host().run_function(() => file_details.chmod("closed", 0))
+    expect run_command("old --compare new")
+      == CommandResult { exit_code: 2, stderr: denial_of("old/s") }
+  })
+}

@@ -7,13 +7,20 @@ import system
 pub data Sidecar { relative: List<u8>, path: Path }
 
 pub type Folder {
-  pub readonly sidecars: List<Sidecar> = [],                 // These are sorted by `relative`.
-  pub readonly unreadable: Map<List<u8>, io.Error> = Map(),  // The top folder's key is empty.
+  pub readonly sidecars: List<Sidecar> = [],  // These are sorted by `relative`.
+  // A message for each relative path that wasn't searched. The top folder's path is empty.
+  pub readonly unreadable: Map<List<u8>, Text> = Map(),
+}
+
+type UnfollowedLink { path: Path, reason: Text }
+
+UnfollowedLink is Shown {
+  fn text(self) -> Text { "\"{@path.display()}\": {@reason}" }
 }
 
 pub fn search(top: Path) -> Folder {
   var folder = Folder {}
-  folder.add_contents(top, "") catch e { folder.unreadable[List<u8>()] = e }
+  folder.add_contents(top, "") catch e { folder.unreadable[List<u8>()] = "{e}" }
   folder.sidecars.sort_by(sidecar => sidecar.relative[..])
   folder
 }
@@ -24,17 +31,28 @@ fn Folder.add_contents(edit self, parent: Path, prefix: Str) {
     relative = prefix + name
     path = parent.inside(name) else panic("a name from a listing is valid")
     @add_entry(path.any_links(), relative) catch e {
-      @unreadable[system.raw_name_bytes(relative)] = e
+      @unreadable[system.raw_name_bytes(relative)] = "{e}"
     }
   }
 }
 
 fn Folder.add_entry(edit self, path: Path, relative: Str) {
-  if file_details.metadata(path, follow: false)?.kind == :folder {
+  kind = file_details.metadata(path, follow: false)?.kind
+  if kind == :link and leads_to_folder(path) {
+    fail UnfollowedLink { path, reason: "it's a link to a folder, which wasn't followed" }
+  }
+
+  if kind == :folder {
     @add_contents(path, "{relative}/")
-  } else if relative.lower_ascii().ends_with(".xmp") and not is_folder(path) {
+  } else if relative.lower_ascii().ends_with(".xmp") {
     @sidecars.push(Sidecar { relative: system.raw_name_bytes(relative), path })
   }
+}
+
+// A broken link doesn't, even if it's in a loop. Any other failure may hide one, so it's passed on.
+fn leads_to_folder(link: Path) -> Bool {
+  found = io.stat(link) catch io.Error { reason: :invalid, .. } { return false }
+  found?.kind == :folder
 }
 
 // Follows links. What can't be looked up counts as a file, so that reading it reports the reason.

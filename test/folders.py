@@ -44,10 +44,10 @@ os.symlink("../elsewhere/a.xmp", "links/new/outer.xmp")
 os.symlink("../elsewhere", "links/new/box")
 os.symlink(".", "links/new/circle.xmp")
 os.symlink("new", "links/top")
-expected = changed(b"absolute.xmp") + b"only in old: box/a.xmp\n"
-expected += changed(b"inner.xmp") + changed(b"outer.xmp")
+expected = changed(b"absolute.xmp") + changed(b"inner.xmp") + changed(b"outer.xmp")
 for new in ["links/new", "links/top", "./links/old/../new/.", os.path.abspath("links/new")]:
-    check("links/old", new, 4, expected)
+    top = new.removesuffix("/.")
+    check("links/old", new, 2, expected, [f"{top}/box", f"{top}/circle.xmp"])
 
 # A broken link, a pipe or a device is unreadable if it's paired, and otherwise isn't read.
 for name in ["broken", "device", "loop", "pipe", "z"]:
