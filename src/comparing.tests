@@ -71,6 +71,12 @@ test "standard input twice, or --output, compares nothing" with scenarios {
   })
 }
 
+test "--compare given twice compares nothing, even with the same value" with scenarios {
+  first = each("--compare 4.xmp", "--compare=4.xmp", "--compare -", "--compare 3.xmp")
+  second = each("--compare 3.xmp", "--compare=3.xmp")
+  with_albums(() => expect_misuse("3.xmp {first} {second}", "--compare was given twice"))
+}
+
 test "a report whose reader has gone exits with 3" with scenarios {
   with_albums(() => {
     process = start_command("3.xmp --compare 4.xmp")

@@ -80,6 +80,17 @@ test "standard input can be saved, and an output of - is printed" with scenarios
   })
 }
 
+test "--output given twice saves nothing, however it's spelled" with scenarios {
+  first = each("-o a", "-oa", "--output a", "--output=a")
+  second = each("-o a", "-ob", "--output -", "--output=b")
+  with_tool(() => {
+    result = run_command("in.xmp {first} {second}")
+    expect result.exit_code == 2 and result.stdout == ""
+    expect result.stderr.contains("--output was given twice")
+    expect read_file("a") is none and read_file("b") is none
+  })
+}
+
 test "a refusal leaves the output file as it was" with scenarios {
   with_tool(() => {
     expect run_command("bad.xmp -o in.xmp").exit_code == 1 and read_file("in.xmp") == sidecar
