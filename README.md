@@ -22,7 +22,8 @@ examples/canonical.xmp. What can't be represented is refused with its line and c
 
 The exit code is 1 for a refusal, 2 for a wrong option or a file that can't be read, and 3 if the
 result can't be written. A run in place also exits with 3, and leaves the file alone, if another
-program has changed it since it was read.
+program has changed it since it was read. `--output` or `--compare` given twice is a wrong option,
+even with the same value.
 
 ## Comparing
 

@@ -172,7 +172,7 @@ fn main() -> u8 {
     write_output returned _ or replace_input returned _ or compare returned 0 or cli.report called
   }
 
-  options = cli.read<Options>("xmpnorm") catch e { return cli.report(e) }
+  options = cli.read<Options>("xmpnorm", reject_repeats: true) catch e { return cli.report(e) }
   if options.compare is not none { return compare(options) }
 
   // This is settled before the read, since another program may move the file after it.
