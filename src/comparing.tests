@@ -370,3 +370,42 @@ test "a link into a closed folder is reported, since it may lead to a folder" wi
       == CommandResult { exit_code: 2, stderr: denial_of("old/s") }
   })
 }
+
+const apple_double = "\u{0}\u{5}\u{16}\u{7}\u{0}\u{2}\u{0}\u{0}Mac OS X        "
+
+test "a file whose name begins with ._ is skipped, whatever it holds" with scenarios {
+  files: List<(Str, Str)> = [
+    ("old/a.xmp", album_3),
+    ("new/a.xmp", album_3),
+    ("old/._a.xmp", apple_double),
+    ("new/._a.xmp", apple_double),
+    ("new/s/._b.XMP", apple_double),
+    ("old/._c.xmp", album_3),
+    ("new/._c.xmp", album_4),
+  ]
+  with_files(files, () => { expect run_command("old --compare new") == CommandResult {} })
+}
+
+test "a folder whose name begins with ._ is searched, and other dots hide nothing" with scenarios {
+  files: List<(Str, Str)> = [
+    ("old/._s/a.xmp", album_3),
+    ("new/._s/a.xmp", album_4),
+    ("old/._s/._a.xmp", apple_double),
+    ("new/._s/._a.xmp", apple_double),
+    ("old/.b.xmp", album_3),
+    ("new/c._d.xmp", album_3),
+  ]
+  with_files(files, () => {
+    expect run_command("old --compare new") == CommandResult {
+      exit_code: 4,
+      stdout: "changed: ._s/a.xmp\n{album_lines}only in old: .b.xmp\nonly in new: c._d.xmp\n",
+    }
+  })
+}
+
+test "a ._ file that's named on the command line is read" with scenarios {
+  with_files([("._t.xmp", album_3), ("._u.xmp", album_4)], () => {
+    expect run_command("._t.xmp --compare ._u.xmp --ignore dc:title --ignore dc:title")
+      == CommandResult { exit_code: 4, stdout: album_lines }
+  })
+}
