@@ -8,7 +8,7 @@ import random
 import subprocess
 from collections import Counter
 
-NAMES = ["a.xmp", "b.XMP", "s", "s2"]
+NAMES = ["a.xmp", "b.XMP", "s", "s2", "._a.xmp", "._s", ".a.xmp", "_a._.xmp"]
 TARGETS = NAMES + [".", "..", "nowhere", "s/a.xmp", "../a.xmp", "s/../a.xmp", "a.xmp/s"]
 
 
@@ -50,7 +50,7 @@ def search(top, errors):
             if os.path.islink(path) and os.path.isdir(path):
                 errors[path] = "a link to a folder, which wasn't followed"
                 unsearched.add(os.path.relpath(path, top))
-            elif name in files and name.lower().endswith(".xmp"):
+            elif name in files and name.lower().endswith(".xmp") and name[:2] != "._":
                 sidecars.add(os.path.relpath(path, top))
     return sidecars, unsearched
 
