@@ -70,8 +70,8 @@
   refused. A NAME that neither sidecar has is accepted.
 - In `--ignore`, `MicrosoftPhoto` covers both of its URIs, and `{URI}name` just the one that's given.
 - A sidecar with two different `rdf:about`s is refused even under `--ignore rdf:about`.
-- In a folder, a broken link, a pipe or a device whose name ends in `.xmp` counts as a file, which is
-  unreadable if it's paired.
+- In a folder, a broken link, a pipe or a device whose name ends in `.xmp` counts as a file. It's
+  skipped if its name begins with `._`, and is otherwise unreadable if it's paired.
 - In a report, a file name's byte that isn't UTF-8 is written like `\xff`.
 - A link to a file is followed even if it leads out of its folder.
 - A name in a folder that can't even be looked up is reported as unreadable, whatever its ending and

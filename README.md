@@ -61,6 +61,8 @@ Files pair by relative path, in byte order. A pair that differs prints `changed:
 lines. An unpaired file isn't read, and prints `only in old: PATH` or `only in new: PATH`. Whatever
 is refused or unreadable is reported, and the other pairs are still compared. Nothing is called
 missing from an unreadable folder.
+- A file whose own name begins with `._`, as a Mac leaves them, is skipped. A folder with such a
+  name is still searched, and a file that's named on the command line is still read.
 - Links to files are followed. A link to a folder isn't, and is reported as an unreadable folder,
   whatever its name and even if it's unpaired. OLD and NEW may be links themselves.
 

@@ -29,14 +29,14 @@ pub fn search(top: Path) -> Folder {
 fn Folder.add_contents(edit self, parent: Path, prefix: Str) {
   for name in io.list_names(parent) {
     relative = prefix + name
-    path = parent.inside(name) else panic("a name from a listing is valid")
-    @add_entry(path.any_links(), relative) catch e {
+    @add_entry(parent, name, relative) catch e {
       @unreadable[system.raw_name_bytes(relative)] = "{e}"
     }
   }
 }
 
-fn Folder.add_entry(edit self, path: Path, relative: Str) {
+fn Folder.add_entry(edit self, parent: Path, name: Str, relative: Str) {
+  path = (parent.inside(name) else panic("a name from a listing is valid")).any_links()
   kind = file_details.metadata(path, follow: false)?.kind
   if kind == :link and leads_to_folder(path) {
     fail UnfollowedLink { path, reason: "it's a link to a folder, which wasn't followed" }
@@ -44,9 +44,14 @@ fn Folder.add_entry(edit self, path: Path, relative: Str) {
 
   if kind == :folder {
     @add_contents(path, "{relative}/")
-  } else if relative.lower_ascii().ends_with(".xmp") {
+  } else if is_sidecar_name(name) {
     @sidecars.push(Sidecar { relative: system.raw_name_bytes(relative), path })
   }
+}
+
+// On some disks, a Mac keeps the attributes of a.xmp in ._a.xmp.
+fn is_sidecar_name(name: Str) -> Bool {
+  name.lower_ascii().ends_with(".xmp") and not name.starts_with("._")
 }
 
 // A broken link doesn't, even if it's in a loop. Any other failure may hide one, so it's passed on.
