@@ -165,7 +165,7 @@ test "MicrosoftPhoto stands for either of its URIs, in a path and in --ignore" w
 }
 
 test "MicrosoftPhoto's two URIs differ, and only the prefix ignores both" with scenarios {
-  (removed, added) = ("- MicrosoftPhoto:Rating = \"50\"\n", "+ MicrosoftPhoto:Rating = \"50\"\n")
+  (removed, added) = ("- \{{no_slash}}Rating = \"50\"\n", "+ MicrosoftPhoto:Rating = \"50\"\n")
   cases: List<(Text, Text)> = [
     ("", removed + added),
     ("--ignore \{{no_slash}}Rating", added),
@@ -176,6 +176,57 @@ test "MicrosoftPhoto's two URIs differ, and only the prefix ignores both" with s
   (options, lines) = each(cases)
   (older, newer) = ("xmlns:m='{no_slash}' m:Rating='50'", "xmlns:m='{with_slash}' m:Rating='50'")
   expect_report(older, newer, options, lines)
+}
+
+test "a property that moves to the URI without the slash shows that URI" with scenarios {
+  expect_report(
+    "xmlns:m='{with_slash}' m:Rating='75'",
+    "xmlns:m='{no_slash}' m:Rating='75'",
+    "",
+    "+ \{{no_slash}}Rating = \"75\"\n- MicrosoftPhoto:Rating = \"75\"\n",
+  )
+}
+
+fn with_both_declared(properties: Str) -> Text {
+  portrait_of(properties, "xmlns:s='{with_slash}' xmlns:b='{no_slash}'")
+}
+
+test "an unchanged qualifier uses a URI, but a declaration or another pair doesn't" with scenarios {
+  source = `<dc:source rdf:value="Album 3" s:LensModel="Petzval"/>`
+  old_a = with_both_declared("<b:Rating>50</b:Rating>{source}")
+  new_a = with_both_declared("<b:Rating>75</b:Rating>{source}")
+  (old_b, new_b) = (old_a.replace(source, ""), new_a.replace(source, ""))
+  files: List<(Str, Str)> = [
+    ("old/a.xmp", old_a),
+    ("new/a.xmp", new_a),
+    ("old/b.xmp", old_b),
+    ("new/b.xmp", new_b),
+  ]
+  expected = """
+    changed: a.xmp
+    - \{{no_slash}}Rating = "50"
+    + \{{no_slash}}Rating = "75"
+    changed: b.xmp
+    - MicrosoftPhoto:Rating = "50"
+    + MicrosoftPhoto:Rating = "75"
+    """
+  with_files(files, () => {
+    expect run_command("old --compare new")
+      == CommandResult { exit_code: 4, stdout: "{expected}\n" }
+  })
+}
+
+test "an ignored property still uses its URI" with scenarios {
+  older = with_both_declared(`<s:Rating>50</s:Rating><dc:source b:LensModel="Petzval"/>`)
+  newer = with_both_declared(`<b:Rating>75</b:Rating><dc:source b:LensModel="Tessar"/>`)
+  expected = """
+    - dc:source/\{{no_slash}}LensModel = "Petzval"
+    + dc:source/\{{no_slash}}LensModel = "Tessar"
+    """
+  with_files([("old.xmp", older), ("new.xmp", newer)], () => {
+    expect run_command("old.xmp --compare new.xmp --ignore MicrosoftPhoto:Rating")
+      == CommandResult { exit_code: 4, stdout: "{expected}\n" }
+  })
 }
 
 test "--ignore rdf:about leaves it out, on whichever side it's filled in" with scenarios {
