@@ -149,6 +149,24 @@ test "rdf and x are customary prefixes" {
   expect lines_between(sidecar_of(""), newer) == [`+ x:a = ""`, `+ rdf:type = uri "t"`]
 }
 
+test "two different names are never written the same way" {
+  shared_prefix = prefixes.namespaces_for("MicrosoftPhoto")
+  namespaces = shared_prefix + ["MicrosoftPhoto:", "n&#10;", `n\n`, "n", "n}", "n}a"]
+  elements = namespaces.flat_map(uri => ["a", "aa"].map(local => "<{local} xmlns='{uri}'/>"))
+  (before, after) = each(
+    ("", ""),
+    ("<e:s rdf:parseType='Resource'>", "</e:s>"),
+    ("<e:q rdf:parseType='Resource'><rdf:value/>", "</e:q>"),
+    ("<e:i><rdf:Seq><rdf:li rdf:parseType='Resource'>", "</rdf:li></rdf:Seq></e:i>"),
+  )
+  sidecars = elements.map(element => sidecar_of("{before}{element}{after}"))
+  for older in sidecars {
+    for newer in sidecars.filter(other => other != older) {
+      expect lines_between(older, newer) is [first, second] and first[1..] != second[1..]
+    }
+  }
+}
+
 test "a namespace, a URI and a tag can't break a line" {
   newer = sidecar_of("<a xmlns='n&#10;' rdf:resource='u&#13;' xml:lang='t&#x85;\"'/>")
   expect lines_between(sidecar_of(""), newer) == [`+ {n\n}a = uri "u\r" @t\u0085\"`]

@@ -56,6 +56,11 @@ pub fn customary_for(namespace: Str) -> Text? {
   customary.get(namespace) else built_in.get(namespace)
 }
 
+pub proof fn no_two_namespaces_share_a_prefix_in_a_report(a: Text, b: Text) {
+  require a != b
+  claim customary_for(a) is none or customary_for(a) != customary_for(b)
+}
+
 pub fn namespaces_for(prefix: Str) -> List<Text> {
   known = built_in.keys() + customary.keys()
   known.filter(namespace => customary_for(namespace) == prefix)

@@ -14,7 +14,7 @@ RDF_URI = "http://www.w3.org/1999/02/22-rdf-syntax-ns#"
 DC_URI = "http://purl.org/dc/elements/1.1/"
 RDF = f"{{{RDF_URI}}}"
 MICROSOFT_URI = "http://ns.microsoft.com/photo/1.0"
-CUSTOMARY = {DC_URI: "dc", MICROSOFT_URI: "MicrosoftPhoto", MICROSOFT_URI + "/": "MicrosoftPhoto"}
+CUSTOMARY = {DC_URI: "dc", MICROSOFT_URI + "/": "MicrosoftPhoto"}
 
 # `value` is a line's VALUE. Fields and qualifiers are keyed by namespace and name.
 Node = namedtuple("Node", "value tag fields items qualifiers")
@@ -120,6 +120,7 @@ class Author:
 
     def properties(self, place, levels):
         names = [name for name in ["e:b", "dc:a", "e:a"] if self.pick(place + name, [0, 1, 1])]
+        names += [name for name in ["m:b", "n:b"] if self.pick(place + name, [0] * 9 + [1])]
         return "".join(self.property(name, f"{place}{name}/", levels) for name in names)
 
     def property(self, name, place, levels, tags=(None, None, None, "en")):
@@ -173,6 +174,9 @@ def expected(forms, ignored):
     sides = [ElementTree.fromstring(form)[0][0] for form in forms]
     olds, news = (named(each for each in side if each.tag not in ignored) for side in sides)
     report = "".join(lines(*pair) for pair in by_name("", olds, "", news))
+    used = {each.tag[1:].split("}")[0] for side in sides for each in side.iter()}
+    if not used >= {MICROSOFT_URI, MICROSOFT_URI + "/"}:
+        report = report.replace(f"{{{MICROSOFT_URI}}}", "MicrosoftPhoto:")
     old_about, new_about = (quoted(side.get(RDF + "about")) for side in sides)
     if old_about != new_about and RDF + "about" not in ignored:
         report = f"- rdf:about = {old_about}\n+ rdf:about = {new_about}\n{report}"
@@ -185,7 +189,7 @@ ALSO_IGNORED = [
     (RDF + "about", [RDF + "about"]),
     ("rdf:*", []),
     ("MicrosoftPhoto:a", [f"{{{MICROSOFT_URI}}}a", f"{{{MICROSOFT_URI}/}}a"]),
-    (f"{{{MICROSOFT_URI}}}*", [f"{{{MICROSOFT_URI}}}a"]),
+    (f"{{{MICROSOFT_URI}}}*", [f"{{{MICROSOFT_URI}}}a", f"{{{MICROSOFT_URI}}}b"]),
 ]
 rounds, matches = int(os.environ.get("ROUNDS", 1000)), 0
 for seed in range(rounds):
