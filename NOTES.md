@@ -1,11 +1,7 @@
 # Notes
 
 ## Open questions about the spec
-- What should a sidecar that uses both of `MicrosoftPhoto`'s URIs get? A prefix can be declared only
-  once, and merging the two would change more than prefixes (rule 3). Today the one with the last
-  slash gets the prefix, and the other is numbered with the unfamiliar ones.
-- Should a report tell those two URIs apart? Today a path has `MicrosoftPhoto` for either, so a
-  property that moves from one to the other prints a `-` and a `+` line that are otherwise the same.
+None.
 
 ## Rules that must always hold
 1. Two sidecars that say the same thing come out as the same bytes, however they were spelled.
@@ -24,6 +20,7 @@
     other sidecar is normalized to the same bytes as before.
 13. A difference in `rdf:about` is reported unless `--ignore` names exactly that.
 14. Two folders never exit with 0 if a subfolder of either, linked or not, went unsearched.
+15. Within one pair's lines, two different names are never written the same way.
 
 ## Other rules that a user would notice
 - No schema is applied. `True` and `true`, two forms of a date, a text and a URI, or a text and an

@@ -37,6 +37,9 @@ may be `-` for standard input, which is OLD's default.
 **Lines** begin with `-` for OLD or `+` for NEW.
 - A name has its customary prefix, or else is `{URI}name`. A path adds `/name` for a field, `/?name`
   for a qualifier, and `[N]` for an item's place, from 1, in its own side's canonical form.
+- `MicrosoftPhoto` has two URIs. If a pair of sidecars uses both between them, its lines write the
+  one without the last slash as `{URI}name`. Any property's, field's or qualifier's name is a use,
+  even if it's unchanged or ignored, but a mere declaration isn't.
 - The value is `"text"`, `uri "text"`, `Struct`, `Bag`, `Seq` or `Alt`, and then any ` @tag`.
 - Texts, tags, URIs and file names use the escapes `\\`, `\"`, `\n`, `\r` and `\t`. Other control
   characters are written like `\u009b`.
@@ -53,7 +56,7 @@ pair whose values differ. In any other pair, the parts are compared in that orde
 **`--ignore NAME`** leaves out a top-level property, and may be repeated. NAME is `prefix:name` with
 a customary prefix, or `{URI}name`. The name `*` covers a namespace, as in `--ignore 'xmpMM:*'`. A
 problem inside an ignored property still gets the sidecar refused.
-- `MicrosoftPhoto` stands for both of its URIs, here and in a path. `{URI}name` covers just that URI.
+- `MicrosoftPhoto` stands for both of its URIs. `{URI}name` covers just that URI.
 - `--ignore rdf:about`, in either form of NAME, leaves out `rdf:about`. `rdf:*` doesn't cover it.
 
 **Two folders** are compared by their files whose names end in `.xmp`, in any case and at any depth.
@@ -133,6 +136,8 @@ the one about a second pass rules out a panic.
   A run that it recognizes as in place only asks for a save on condition that the file still holds
   what was read.
 - **Comparing changes no file.**
+- **Prefixes in a report.** No two of the namespaces that are found in a pair get the same prefix.
+  Finding them, and writing each name so that it differs from the others, are only tested.
 - **Finding differences.** With nothing ignored, no difference is found between two accepted sidecars
   if their canonical forms are the same bytes, and one is always found otherwise.
 - **Ignoring** drops just the top-level properties with the given namespace and name, or namespace

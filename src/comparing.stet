@@ -97,20 +97,24 @@ fn Comparison.load(edit self, name: Str, read_bytes: fn() -> List<u8> fails io.E
     return none
   }
 
-  packet = read_arranged(sidecar) catch refusal {
+  read_arranged(sidecar) catch refusal {
     @report_failure(:refused, describe(refusal, name))
     return none
   }
-
-  ignoring.leave_out(@ignored, packet)
 }
 
-fn Comparison.print_changes(edit self, heading: Str, older: Packet?, newer: Packet?) {
-  found = changes.between(older else return, newer else return)
+fn Comparison.print_changes(edit self, heading: Str, take older: Packet?, take newer: Packet?) {
+  old_packet = older else return
+  new_packet = newer else return
+  used = old_packet.namespaces().union(new_packet.namespaces())  // An ignored name counts too.
+  found = changes.between(
+    ignoring.leave_out(@ignored, old_packet),
+    ignoring.leave_out(@ignored, new_packet),
+  )
   if found.is_empty() { return }
   @record(:different)
   var pending: Text = heading
-  listing.write(found, line => {
+  listing.write(found, used, line => {
     if pending.size >= print_after_bytes { io.write_stdout(replace(edit pending, "")) }
     pending.add(line)
   })

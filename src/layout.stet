@@ -4,9 +4,7 @@ import ./names { meta_namespace, rdf_namespace }
 import ./prefixes { Prefixes }
 
 pub fn write(packet: Packet) -> Text {
-  var namespaces = Set<Text>()
-  collect_namespaces(packet.properties, edit namespaces)
-  var writer = Writer { prefixes: Prefixes.new(namespaces) }
+  var writer = Writer { prefixes: Prefixes.new(packet.namespaces()) }
 
   var attributes = attribute("rdf:about", packet.about)
   for namespace, prefix in writer.prefixes.declared {
@@ -25,22 +23,6 @@ pub fn write(packet: Packet) -> Text {
   })
 
   writer.output
-}
-
-fn collect_namespaces(properties: [Property], edit namespaces: Set<Text>) {
-  for property in properties {
-    _ = namespaces.add(property.name.namespace)
-    collect_inner_namespaces(property.node, edit namespaces)
-  }
-}
-
-fn collect_inner_namespaces(node: Node, edit namespaces: Set<Text>) {
-  collect_namespaces(node.qualifiers, edit namespaces)
-  match node.value {
-    :text(_) | :uri(_) => {}
-    :structure(fields) => collect_namespaces(fields, edit namespaces)
-    :array(_, items) => for item in items { collect_inner_namespaces(item, edit namespaces) }
-  }
 }
 
 const holds_fields = ` rdf:parseType="Resource"`

@@ -5,58 +5,78 @@ import ./names { Name }
 import ./prefixes
 
 // Hands over a line at a time. Each repeats its path, so together they can dwarf the sidecars.
-pub fn write<E>(changes: [Change], add: fn(Str) fails E) {
+// `used` has every namespace that either sidecar uses.
+pub fn write<E>(changes: [Change], used: Set<Text>, add: fn(Str) fails E) {
   var old_path = "", new_path = ""
-  for change in changes { write_change(change, edit old_path, edit new_path, add) }
+  for change in changes {
+    write_change(change, edit old_path, edit new_path, used, add)
+  }
 }
 
 // This and `write_whole` leave each path as they found it.
-fn write_change<E>(change: Change, edit old_path: Text, edit new_path: Text, add: fn(Str) fails E) {
+fn write_change<E>(
+  change: Change,
+  edit old_path: Text,
+  edit new_path: Text,
+  used: Set<Text>,
+  add: fn(Str) fails E,
+) {
   match change {
-    :removed(step, node) => write_whole("-", edit old_path, step, node, add)
-    :added(step, node) => write_whole("+", edit new_path, step, node, add)
+    :removed(step, node) => write_whole("-", edit old_path, step, node, used, add)
+    :added(step, node) => write_whole("+", edit new_path, step, node, used, add)
     :inside(old_step, new_step, changes) => {
       (old_size, new_size) = (old_path.size, new_path.size)
-      add_step(edit old_path, old_step)
-      add_step(edit new_path, new_step)
-      for inner in changes { write_change(inner, edit old_path, edit new_path, add) }
+      add_step(edit old_path, old_step, used)
+      add_step(edit new_path, new_step, used)
+      for inner in changes { write_change(inner, edit old_path, edit new_path, used, add) }
       old_path.truncate(old_size)
       new_path.truncate(new_size)
     }
   }
 }
 
-fn write_whole<E>(sign: Str, edit path: Text, step: Step, node: Node, add: fn(Str) fails E) {
+fn write_whole<E>(
+  sign: Str,
+  edit path: Text,
+  step: Step,
+  node: Node,
+  used: Set<Text>,
+  add: fn(Str) fails E,
+) {
   outer_size = path.size
-  add_step(edit path, step)
+  add_step(edit path, step, used)
   add("{sign} {path} = {spell_value(node)}\n")
   match node.value {
     :text(_) | :uri(_) => {}
     :structure(fields) => for field in fields {
-      write_whole(sign, edit path, :field(field.name), field.node, add)
+      write_whole(sign, edit path, :field(field.name), field.node, used, add)
     }
     :array(_, items) => for at, item in items {
-      write_whole(sign, edit path, :item(at + 1), item, add)
+      write_whole(sign, edit path, :item(at + 1), item, used, add)
     }
   }
 
   for qualifier in node.qualifiers {
-    write_whole(sign, edit path, :qualifier(qualifier.name), qualifier.node, add)
+    write_whole(sign, edit path, :qualifier(qualifier.name), qualifier.node, used, add)
   }
 
   path.truncate(outer_size)
 }
 
-fn add_step(edit path: Text, step: Step) {
+fn add_step(edit path: Text, step: Step, used: Set<Text>) {
   path.add(match step {
-    :field(name) => if path.is_empty() { spell_name(name) } else { "/{spell_name(name)}" }
-    :qualifier(name) => "/?{spell_name(name)}"
+    :field(name) if path.is_empty() => spell_name(name, used)
+    :field(name) => "/{spell_name(name, used)}"
+    :qualifier(name) => "/?{spell_name(name, used)}"
     :item(place) => "[{place}]"
   })
 }
 
-fn spell_name(name: Name) -> Text {
-  if prefixes.customary_for(name.namespace) is some(prefix) { return "{prefix}:{name.local}" }
+fn spell_name(name: Name, used: Set<Text>) -> Text {
+  if prefixes.customary_among(used, name.namespace) is some(prefix) {
+    return "{prefix}:{name.local}"
+  }
+
   "\{{escape(name.namespace)}}{name.local}"
 }
 

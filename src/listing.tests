@@ -2,8 +2,10 @@ import ./normalize { read_arranged }
 import ./samples { portrait_of, sidecar_of }
 
 fn lines_between(older: Str, newer: Str) -> List<Text> {
+  (old_packet, new_packet) = (read_arranged(older), read_arranged(newer))
+  used = old_packet.namespaces().union(new_packet.namespaces())
   var lines = List<Text>()
-  write(changes.between(read_arranged(older), read_arranged(newer)), line => {
+  write(changes.between(old_packet, new_packet), used, line => {
     lines.push(line.strip_suffix("\n") else panic("each line has an ending"))
   })
 

@@ -17,3 +17,26 @@ pub table ArrayKind | element: Str {
   ordered           | "Seq"
   alternative       | "Alt"
 }
+
+// Returns the namespaces of the properties, fields and qualifiers, at any depth.
+pub fn Packet.namespaces(self) -> Set<Text> {
+  var namespaces = Set<Text>()
+  collect_namespaces(@properties, edit namespaces)
+  namespaces
+}
+
+fn collect_namespaces(properties: [Property], edit namespaces: Set<Text>) {
+  for property in properties {
+    _ = namespaces.add(property.name.namespace)
+    collect_inner_namespaces(property.node, edit namespaces)
+  }
+}
+
+fn collect_inner_namespaces(node: Node, edit namespaces: Set<Text>) {
+  collect_namespaces(node.qualifiers, edit namespaces)
+  match node.value {
+    :text(_) | :uri(_) => {}
+    :structure(fields) => collect_namespaces(fields, edit namespaces)
+    :array(_, items) => for item in items { collect_inner_namespaces(item, edit namespaces) }
+  }
+}

@@ -51,14 +51,20 @@ const customary: Map<Text, Text> = Map.of_pairs([
 ])
 
 // No property is in XML's own namespace, so `xml` doesn't count.
-pub fn customary_for(namespace: Str) -> Text? {
+fn customary_for(namespace: Str) -> Text? {
   if namespace == names.xml_namespace { return none }
   customary.get(namespace) else built_in.get(namespace)
 }
 
-pub proof fn no_two_namespaces_share_a_prefix_in_a_report(a: Text, b: Text) {
-  require a != b
-  claim customary_for(a) is none or customary_for(a) != customary_for(b)
+// A prefix can only stand for one of the URIs that are used together, so the other goes without.
+pub fn customary_among(used: Set<Text>, namespace: Str) -> Text? {
+  if namespace == microsoft_photo_no_slash and used.has(microsoft_photo) { return none }
+  customary_for(namespace)
+}
+
+pub proof fn no_two_namespaces_share_a_prefix_in_a_report(used: Set<Text>, a: Text, b: Text) {
+  require used.has(a), used.has(b), a != b
+  claim customary_among(used, a) is none or customary_among(used, a) != customary_among(used, b)
 }
 
 pub fn namespaces_for(prefix: Str) -> List<Text> {
@@ -74,10 +80,7 @@ pub fn Prefixes.new(namespaces: Set<Text>) -> Prefixes {
   var declared = Map<Text, Text>(), unfamiliar = 0
   for namespace in namespaces.keys().sorted() {
     if built_in.has(namespace) { continue }
-
-    // A prefix can only be declared once, so if both of its URIs are used, one has to be numbered.
-    gives_way = namespace == microsoft_photo_no_slash and namespaces.has(microsoft_photo)
-    if not gives_way and customary.get(namespace) is some(prefix) {
+    if customary_among(namespaces, namespace) is some(prefix) {
       declared[namespace] = prefix
     } else {
       unfamiliar += 1
