@@ -49,6 +49,21 @@ for new in ["links/new", "links/top", "./links/old/../new/.", os.path.abspath("l
     top = new.removesuffix("/.")
     check("links/old", new, 2, expected, [f"{top}/box", f"{top}/circle.xmp"])
 
+# With .. next to a backslash in its path, a link is followed only inside its own folder.
+for case, name in enumerate(["..\\a.xmp", "etc..\\b/a.xmp"]):
+    old, new = f"dots{case}/old", f"dots{case}/new"
+    link = f"{old}/{name}"
+    write(f"{new}/{name}", 1)
+    write(f"{os.path.dirname(link)}/t.txt", 1)
+    write(f"{os.path.dirname(link)}/../t.txt", 1)
+    os.symlink("t.txt", link)
+    check(old, new, 0, b"")
+    os.remove(link)
+    os.symlink("../t.txt", link)
+    reason = "which wasn't followed because its path has .. next to a backslash"
+    check(old, new, 2, b"", [f"\"{link}\": it's a link out of its folder, {reason}"])
+    check(link, f"{new}/{name}", 0, b"")
+
 # A broken link, a pipe or a device is unreadable if it's paired, and otherwise isn't read.
 for name in ["broken", "device", "loop", "pipe", "z"]:
     write(f"odd/old/{name}.xmp", 1)
