@@ -9,7 +9,9 @@ import subprocess
 from collections import Counter
 
 NAMES = ["a.xmp", "b.XMP", "s", "s2", "._a.xmp", "._s", ".a.xmp", "_a._.xmp"]
+NAMES += ["..\\a.xmp", "a\\..xmp", "etc..\\b", "s.. \\b", "a..b\\.xmp"]
 TARGETS = NAMES + [".", "..", "nowhere", "s/a.xmp", "../a.xmp", "s/../a.xmp", "a.xmp/s"]
+TARGETS += ["../..", "../../a.xmp", "nowhere/../../a.xmp", ".//a.xmp"]
 
 
 def write(path, value):
@@ -41,13 +43,38 @@ def fill(folder, pick, place=""):
             fill(path, pick, f"{place}{name}/")
 
 
+def steps(top, path, links=()):
+    """Yields the real path of each place that following a link passes through."""
+    if os.path.islink(path) and path not in links:
+        target = os.readlink(path)
+        at = os.path.dirname(path)
+        if os.path.isabs(target):
+            at = top if f"{target}/".startswith(f"{top}/") else "/"
+            target = target.removeprefix(at)
+        for name in target.split("/"):
+            if os.path.isdir(at):
+                at = os.path.join(os.path.realpath(at), name)
+                yield from steps(top, at, (*links, path))
+    else:
+        yield os.path.normpath(path)
+
+
+def is_over_limit(top, link):
+    top, squeezed = os.path.realpath(top), link.replace(" ", "")
+    is_odd = "..\\" in squeezed or "\\.." in squeezed
+    return is_odd and any(os.path.commonpath([top, step]) != top for step in steps(top, link))
+
+
 def search(top, errors):
     """Returns the relative paths of the sidecars, and of what wasn't searched."""
     sidecars, unsearched = set(), set()
     for folder, subfolders, files in os.walk(top):
         for name in subfolders + files:
             path = f"{folder}/{name}"
-            if os.path.islink(path) and os.path.isdir(path):
+            if os.path.islink(path) and is_over_limit(top, path):
+                errors[path] = "wasn't followed because its path has .. next to a backslash"
+                unsearched.add(os.path.relpath(path, top))
+            elif os.path.islink(path) and os.path.isdir(path):
                 errors[path] = "a link to a folder, which wasn't followed"
                 unsearched.add(os.path.relpath(path, top))
             elif name in files and name.lower().endswith(".xmp") and name[:2] != "._":
@@ -70,7 +97,7 @@ def expected(old, new):
         elif read(paths[0]) != read(paths[1]):
             report += f"changed: {relative}\n"
             report += '- dc:source = "%s"\n+ dc:source = "%s"\n' % tuple(map(read, paths))
-    return report, errors
+    return report.replace("\\", "\\\\"), errors
 
 
 def check(seed):
@@ -88,7 +115,8 @@ def check(seed):
     run = subprocess.run(command, capture_output=True, text=True, timeout=60)
     assert run.returncode == (2 if errors else 4 if report else 0), (run, report, errors)
     assert run.stdout == report, (run, report)
-    messages = [line.removeprefix('xmpnorm: "').split('": ') for line in run.stderr.splitlines()]
+    lines = run.stderr.replace("\\x5c", "\\").splitlines()  # The library escapes a backslash.
+    messages = [line.removeprefix('xmpnorm: "').split('": ') for line in lines]
     assert sorted(message[0] for message in messages) == sorted(errors), (run, errors)
     assert all(errors[path] in reason for path, reason in messages), (run, errors)
     return run.returncode

@@ -49,19 +49,30 @@ for new in ["links/new", "links/top", "./links/old/../new/.", os.path.abspath("l
     top = new.removesuffix("/.")
     check("links/old", new, 2, expected, [f"{top}/box", f"{top}/circle.xmp"])
 
-# With .. next to a backslash in its path, a link is followed only inside its own folder.
+# With .. next to a backslash in its path, a link is followed only inside the compared folder.
+limit = (
+    "it's a link out of the compared folder,"
+    " which wasn't followed because its path has .. next to a backslash"
+)
 for case, name in enumerate(["..\\a.xmp", "etc..\\b/a.xmp"]):
-    old, new = f"dots{case}/old", f"dots{case}/new"
-    link = f"{old}/{name}"
+    old, new, alias = (f"dots{case}/{each}" for each in ["old", "new", "alias"])
+    link, up = f"{old}/{name}", "../" * name.count("/")
     write(f"{new}/{name}", 1)
-    write(f"{os.path.dirname(link)}/t.txt", 1)
-    write(f"{os.path.dirname(link)}/../t.txt", 1)
-    os.symlink("t.txt", link)
-    check(old, new, 0, b"")
-    os.remove(link)
-    os.symlink("../t.txt", link)
-    reason = "which wasn't followed because its path has .. next to a backslash"
-    check(old, new, 2, b"", [f"\"{link}\": it's a link out of its folder, {reason}"])
+    write(f"{os.path.dirname(link)}/near.txt", 1)
+    write(f"{old}/t.txt", 1)
+    write(f"dots{case}/t.txt", 1)
+    os.symlink("old", alias)
+    for top, target in [
+        (old, "near.txt"),
+        (old, f"{up}t.txt"),
+        (alias, f"{os.path.abspath(old)}/t.txt"),
+        (os.path.abspath(alias), f"{os.path.abspath(alias)}/t.txt"),
+    ]:
+        os.symlink(target, link)
+        check(top, new, 0, b"")
+        os.remove(link)
+    os.symlink(f"{up}../t.txt", link)
+    check(old, new, 2, b"", [f'"{link}": {limit}'])
     check(link, f"{new}/{name}", 0, b"")
 
 # A broken link, a pipe or a device is unreadable if it's paired, and otherwise isn't read.
