@@ -70,7 +70,10 @@ None.
 - In a folder, a broken link, a pipe or a device whose name ends in `.xmp` counts as a file. It's
   skipped if its name begins with `._`, and is otherwise unreadable if it's paired.
 - In a report, a file name's byte that isn't UTF-8 is written like `\xff`.
-- A link to a file is followed even if it leads out of its folder.
+- A link to a file is followed even if it leads out of OLD or NEW, apart from README.md's limit on
+  `..` next to a backslash. Spaces beside or between those dots don't lift the limit.
+- Under that limit, a link leads out if any step of it does, even if it comes back or is broken.
+  An absolute one has to begin with the folder's real path, or with an absolute OLD or NEW as given.
 - A name in a folder that can't even be looked up is reported as unreadable, whatever its ending and
   even if it's unpaired, since it may be a folder. So is a link that leads into a closed folder.
 - A comparison stops with 3 as soon as its report can't be written, even if that's because the reader

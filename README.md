@@ -68,6 +68,9 @@ missing from an unreadable folder.
   name is still searched, and a file that's named on the command line is still read.
 - Links to files are followed. A link to a folder isn't, and is reported as an unreadable folder,
   whatever its name and even if it's unpaired. OLD and NEW may be links themselves.
+- There's one limit. If a link's path below OLD or NEW has `..` next to a backslash, as `..\a.xmp`
+  and `etc..\b/a.xmp` do, it's followed only while it stays inside that folder. One that leads out
+  is reported like a link to a folder, since it may be one. To compare its file, name it directly.
 
 **The exit code** is the first that applies: 3 if the report can't be written, 2 if anything was
 unreadable, 1 if anything was refused, 4 if anything differs or is unpaired, and otherwise 0. These

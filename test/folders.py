@@ -84,6 +84,7 @@ os.symlink(os.devnull, "odd/new/device.xmp")
 os.symlink("loop.xmp", "odd/new/loop.xmp")
 os.mkfifo("odd/new/pipe.xmp")
 os.symlink("nowhere", "odd/new/single.xmp")
+os.symlink("n" * 300, "odd/new/..\\long.txt")
 unreadable = ["odd/new/broken.xmp", "odd/new/device.xmp", "odd/new/loop.xmp", "odd/new/pipe.xmp"]
 check("odd/old", "odd/new", 2, b"only in new: single.xmp\n" + changed(b"z.xmp"), unreadable)
 
