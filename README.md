@@ -108,6 +108,21 @@ it's normalized again, and its other `nsN` prefixes may be renumbered. Until the
 different from a fresh result, though `--compare` doesn't. Only prefixes change, and a file that uses
 none of these namespaces keeps its bytes.
 
+## Limits
+
+- **Only a run in place keeps another program's edit.** That's when FILE and `--output` name one
+  file, directly or through symbolic links. `xmpnorm -o a.xmp < a.xmp` overwrites an edit that's
+  saved meanwhile, and so does a run whose FILE is another hard link to the output.
+- **Language tags aren't inherited.** Each belongs to just the property or item that has it. Other
+  XML readers do inherit them, so they may see a language change where an empty tag is dropped, or a
+  tag moves from `rdf:value` to its property.
+- **An untagged version leaves translations unsorted.** So their order counts in that caption.
+- **A save replaces even a canonical file.** It gets a new modification time, and is parted from its
+  other hard links.
+- **Differently encoded texts and file names can look alike.** `é` differs from `e` with a combining
+  accent, though a report shows them the same way. Files named in those two ways don't pair.
+- **A very long path may be cut in a message,** which then may not show which file it's about.
+
 ## What's proved, checked and tested
 
 A sidecar is decoded, read as XML, read as RDF, put in order, laid out and written. The proofs don't
