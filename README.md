@@ -64,13 +64,22 @@ Files pair by relative path, in byte order. A pair that differs prints `changed:
 lines. An unpaired file isn't read, and prints `only in old: PATH` or `only in new: PATH`. Whatever
 is refused or unreadable is reported, and the other pairs are still compared. Nothing is called
 missing from an unreadable folder.
-- A file whose own name begins with `._`, as a Mac leaves them, is skipped. A folder with such a
-  name is still searched, and a file that's named on the command line is still read.
-- Links to files are followed. A link to a folder isn't, and is reported as an unreadable folder,
-  whatever its name and even if it's unpaired. OLD and NEW may be links themselves.
+
+A file whose own name begins with `._`, as a Mac leaves them, is skipped. A folder with such a name
+is still searched, and a file that's named on the command line is still read.
+
+**Links.** OLD and NEW may be symbolic links themselves. Inside a folder, these rules apply.
+- A link to a file is followed, even if it leads out of OLD or NEW.
+- A broken link counts as a file, which is unreadable if it's paired.
+- A link to a folder isn't followed. It's reported as an unreadable folder, whatever its name and
+  even if it's unpaired. So is a link that leads into a closed folder, since that may hide one.
 - There's one limit. If a link's path below OLD or NEW has `..` next to a backslash, as `..\a.xmp`
   and `etc..\b/a.xmp` do, it's followed only while it stays inside that folder. One that leads out
   is reported like a link to a folder, since it may be one. To compare its file, name it directly.
+  - Spaces beside or between those dots don't lift the limit.
+  - Such a link leads out if any step of it does, even if it comes back or is broken.
+  - An absolute one has to begin with the folder's real path, or with an absolute OLD or NEW as it
+    was given.
 
 **The exit code** is the first that applies: 3 if the report can't be written, 2 if anything was
 unreadable, 1 if anything was refused, 4 if anything differs or is unpaired, and otherwise 0. These
@@ -118,7 +127,7 @@ none of these namespaces keeps its bytes.
   tag moves from `rdf:value` to its property.
 - **An untagged version leaves translations unsorted.** So their order counts in that caption.
 - **A save replaces even a canonical file.** It gets a new modification time, and is parted from its
-  other hard links.
+  other hard links, which keep the old contents.
 - **Differently encoded texts and file names can look alike.** `é` differs from `e` with a combining
   accent, though a report shows them the same way. Files named in those two ways don't pair.
 - **A very long path may be cut in a message,** which then may not show which file it's about.
