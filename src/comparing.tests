@@ -7,14 +7,18 @@ const album_4: Text = portrait_of("<dc:source>Album 4</dc:source>")
 const album_lines = "- dc:source = \"Album 3\"\n+ dc:source = \"Album 4\"\n"
 const refused: Text = portrait_of("<dc:format rdf:ID='f'>image/tiff</dc:format>")
 
-fn refusal_of(name: Str) -> Text { "xmpnorm: {name}:3:12: XMP can't represent rdf:ID here\n" }
-
-fn with_files(files: [(Str, Str)], scene: fn()) {
-  scenarios.run(main, autostart: false, files: files.map(x => (x.0, x.1.bytes)), scene)
-}
+fn rdf_id_message(name: Str) -> Text { "xmpnorm: {name}:3:12: XMP can't represent rdf:ID here\n" }
 
 fn with_albums(scene: fn()) {
   with_files([("3.xmp", album_3), ("4.xmp", album_4), ("bad.xmp", refused)], scene)
+}
+
+// Compares two sidecars, and expects exactly these lines and the exit code that goes with them.
+fn expect_report(older: Str, newer: Str, options: Str, lines: Str) {
+  with_files([("old.xmp", older), ("new.xmp", newer)], () => {
+    expect run_command("old.xmp --compare new.xmp {options}")
+      == CommandResult { exit_code: if lines.is_empty() { 0 } else { 4 }, stdout: lines }
+  })
 }
 
 fn expect_misuse(command: Str, message: Str) {
@@ -54,13 +58,16 @@ test "both sides' failures are reported, and unreadable outranks refused" with s
   missing = "xmpnorm: \"x\": no such file or folder\n"
   with_albums(() => {
     expect run_command("3.xmp --compare bad.xmp")
-      == CommandResult { exit_code: 1, stderr: refusal_of("bad.xmp") }
-    expect run_command("bad.xmp --compare -", input: refused)
-      == CommandResult { exit_code: 1, stderr: refusal_of("bad.xmp") + refusal_of("<stdin>") }
+      == CommandResult { exit_code: 1, stderr: rdf_id_message("bad.xmp") }
+    expect run_command("bad.xmp --compare -", input: refused) == CommandResult {
+      exit_code: 1,
+      stderr: rdf_id_message("bad.xmp") + rdf_id_message("<stdin>"),
+    }
+
     expect run_command("x --compare bad.xmp")
-      == CommandResult { exit_code: 2, stderr: missing + refusal_of("bad.xmp") }
+      == CommandResult { exit_code: 2, stderr: missing + rdf_id_message("bad.xmp") }
     expect run_command("bad.xmp --compare x")
-      == CommandResult { exit_code: 2, stderr: refusal_of("bad.xmp") + missing }
+      == CommandResult { exit_code: 2, stderr: rdf_id_message("bad.xmp") + missing }
   })
 }
 
@@ -97,7 +104,7 @@ test "--ignore leaves out top-level properties, and no field of the same name" w
     `xmp:MetadataDate="2026-09-01" xmp:ModifyDate="2026-09-01"`
       + ` xmpMM:InstanceID="2" arc:batch="2" xmp:Rating="5"`,
   )
-  command = "old.xmp --compare new.xmp --ignore xmpMM:* --ignore xmp:MetadataDate"
+  options = "--ignore xmpMM:* --ignore xmp:MetadataDate"
     + ` --ignore {http://ns.adobe.com/xap/1.0/}ModifyDate`
     + ` --ignore {http://archive.example/ns/}batch --ignore dc:title`
   expected = """
@@ -106,9 +113,7 @@ test "--ignore leaves out top-level properties, and no field of the same name" w
     - xmp:Rating = "4"
     + xmp:Rating = "5"
     """
-  with_files([("old.xmp", older), ("new.xmp", newer)], () => {
-    expect run_command(command) == CommandResult { exit_code: 4, stdout: "{expected}\n" }
-  })
+  expect_report(older, newer, options, "{expected}\n")
 }
 
 test "--ignore needs the whole namespace and the whole name to match" with scenarios {
@@ -137,28 +142,17 @@ test "editors' prefixes work in paths and in --ignore, where their URIs do too" 
     - digiKam:PickLabel = "1"
     + digiKam:PickLabel = "3"
     """
-  with_files([("old.xmp", older), ("new.xmp", newer)], () => {
-    expect run_command("old.xmp --compare new.xmp --ignore darktable:* --ignore {color}")
-      == CommandResult { exit_code: 4, stdout: "{expected}\n" }
-  })
+  expect_report(older, newer, "--ignore darktable:* --ignore {color}", "{expected}\n")
 }
 
 const with_slash = "http://ns.microsoft.com/photo/1.0/"
 const no_slash = "http://ns.microsoft.com/photo/1.0"
 
-// Compares two sidecars that have all their facts in their descriptions' attributes.
-fn expect_report(older: Str, newer: Str, options: Str, lines: Str) {
-  with_files([("old.xmp", portrait_of("", older)), ("new.xmp", portrait_of("", newer))], () => {
-    expect run_command("old.xmp --compare new.xmp {options}")
-      == CommandResult { exit_code: if lines.is_empty() { 0 } else { 4 }, stdout: lines }
-  })
-}
-
 test "MicrosoftPhoto stands for either of its URIs, in a path and in --ignore" with scenarios {
   uri = each(with_slash, no_slash)
   expect_report(
-    "xmlns:m='{uri}' m:Rating='50' m:LensModel='85 mm'",
-    "xmlns:w='{uri}' w:Rating='75' w:LensModel='105 mm'",
+    portrait_of("", "xmlns:m='{uri}' m:Rating='50' m:LensModel='85 mm'"),
+    portrait_of("", "xmlns:w='{uri}' w:Rating='75' w:LensModel='105 mm'"),
     "--ignore MicrosoftPhoto:Rating",
     "- MicrosoftPhoto:LensModel = \"85 mm\"\n+ MicrosoftPhoto:LensModel = \"105 mm\"\n",
   )
@@ -174,14 +168,15 @@ test "MicrosoftPhoto's two URIs differ, and only the prefix ignores both" with s
     ("--ignore MicrosoftPhoto:*", ""),
   ]
   (options, lines) = each(cases)
-  (older, newer) = ("xmlns:m='{no_slash}' m:Rating='50'", "xmlns:m='{with_slash}' m:Rating='50'")
+  older = portrait_of("", "xmlns:m='{no_slash}' m:Rating='50'")
+  newer = portrait_of("", "xmlns:m='{with_slash}' m:Rating='50'")
   expect_report(older, newer, options, lines)
 }
 
 test "a property that moves to the URI without the slash shows that URI" with scenarios {
   expect_report(
-    "xmlns:m='{with_slash}' m:Rating='75'",
-    "xmlns:m='{no_slash}' m:Rating='75'",
+    portrait_of("", "xmlns:m='{with_slash}' m:Rating='75'"),
+    portrait_of("", "xmlns:m='{no_slash}' m:Rating='75'"),
     "",
     "+ \{{no_slash}}Rating = \"75\"\n- MicrosoftPhoto:Rating = \"75\"\n",
   )
@@ -223,23 +218,21 @@ test "an ignored property still uses its URI" with scenarios {
     - dc:source/\{{no_slash}}LensModel = "Petzval"
     + dc:source/\{{no_slash}}LensModel = "Tessar"
     """
-  with_files([("old.xmp", older), ("new.xmp", newer)], () => {
-    expect run_command("old.xmp --compare new.xmp --ignore MicrosoftPhoto:Rating")
-      == CommandResult { exit_code: 4, stdout: "{expected}\n" }
-  })
+  expect_report(older, newer, "--ignore MicrosoftPhoto:Rating", "{expected}\n")
 }
 
 test "--ignore rdf:about leaves it out, on whichever side it's filled in" with scenarios {
-  blank = "rdf:about='' xmlns:m='{with_slash}' m:Rating='50'"
-  filled = "rdf:about='uuid:1' xmlns:m='{with_slash}' m:Rating='75' m:LensModel='85 mm'"
+  blank = portrait_of("", "rdf:about='' xmlns:m='{with_slash}' m:Rating='50'")
+  filled =
+    portrait_of("", "rdf:about='uuid:1' xmlns:m='{with_slash}' m:Rating='75' m:LensModel='85 mm'")
   (older, newer) = each((blank, filled), (filled, blank))
   expect_report(older, newer, "--ignore MicrosoftPhoto:* --ignore rdf:about", "")
 }
 
 test "ignoring rdf:about, in either form, hides no property that's named about" with scenarios {
   expect_report(
-    "rdf:about='uuid:1' arc:about='glass'",
-    "rdf:about='uuid:2' arc:about='film'",
+    portrait_of("", "rdf:about='uuid:1' arc:about='glass'"),
+    portrait_of("", "rdf:about='uuid:2' arc:about='film'"),
     each("--ignore rdf:about", `--ignore {http://www.w3.org/1999/02/22-rdf-syntax-ns#}about`),
     "- \{http://archive.example/ns/}about = \"glass\"\n"
       + "+ \{http://archive.example/ns/}about = \"film\"\n",
@@ -259,10 +252,12 @@ test "no other NAME hides rdf:about, not even rdf:*" with scenarios {
     `--ignore {http://www.w3.org/1999/02/22-rdf-syntax-ns#}*`,
     `--ignore {http://www.w3.org/1999/02/22-rdf-syntax-ns}about`,
   )
-  with_files([("old.xmp", older), ("new.xmp", newer)], () => {
-    expect run_command("old.xmp --compare new.xmp --ignore rdf:* --ignore acdsee:about {near}")
-      == CommandResult { exit_code: 4, stdout: "- rdf:about = \"\"\n+ rdf:about = \"uuid:1\"\n" }
-  })
+  expect_report(
+    older,
+    newer,
+    "--ignore rdf:* --ignore acdsee:about {near}",
+    "- rdf:about = \"\"\n+ rdf:about = \"uuid:1\"\n",
+  )
 }
 
 test "a sidecar that's about two things is refused even if rdf:about is ignored" with scenarios {
@@ -278,7 +273,7 @@ test "a sidecar that's about two things is refused even if rdf:about is ignored"
 test "a problem inside an ignored property is still refused" with scenarios {
   with_albums(() => {
     expect run_command("3.xmp --compare bad.xmp --ignore dc:*")
-      == CommandResult { exit_code: 1, stderr: refusal_of("bad.xmp") }
+      == CommandResult { exit_code: 1, stderr: rdf_id_message("bad.xmp") }
   })
 }
 
@@ -326,7 +321,7 @@ test "the other pairs are still compared after a refusal, which sets the exit co
       == CommandResult {
         exit_code: 1,
         stdout: "changed: b.xmp\n- dc:source = \"Album 3\"\n+ dc:source = \"\"\n",
-        stderr: refusal_of("after/a.xmp"),
+        stderr: rdf_id_message("after/a.xmp"),
       }
   })
 }
@@ -345,7 +340,7 @@ fn with_boxes(denied: [Text], scene: fn()) {
   })
 }
 
-fn denial_of(path: Str) -> Text { "xmpnorm: \"{path}\": access is denied\n" }
+fn denied_message(path: Str) -> Text { "xmpnorm: \"{path}\": access is denied\n" }
 
 test "an unreadable file or folder is reported, and the rest is compared" with scenarios {
   denied = each("a/box", "b/box", "a/box/1.xmp", "b/box/1.xmp")
@@ -353,7 +348,7 @@ test "an unreadable file or folder is reported, and the rest is compared" with s
     expect run_command("a --compare b") == CommandResult {
       exit_code: 2,
       stdout: "only in old: box2/1.xmp\nchanged: z.xmp\n{album_lines}",
-      stderr: denial_of(denied),
+      stderr: denied_message(denied),
     }
   })
 }
@@ -361,7 +356,8 @@ test "an unreadable file or folder is reported, and the rest is compared" with s
 test "nothing is called missing from an unreadable top folder" with scenarios {
   denied = each("a", "b")
   with_boxes([denied], () => {
-    expect run_command("a --compare b") == CommandResult { exit_code: 2, stderr: denial_of(denied) }
+    expect run_command("a --compare b")
+      == CommandResult { exit_code: 2, stderr: denied_message(denied) }
   })
 }
 
@@ -384,7 +380,7 @@ fn with_links(files: [(Str, Str)], links: [(Path, Path)], scene: fn()) {
   })
 }
 
-fn folder_link_at(path: Str) -> Text {
+fn folder_link_message(path: Str) -> Text {
   "xmpnorm: \"{path}\": it's a link to a folder, which wasn't followed\n"
 }
 
@@ -400,7 +396,7 @@ test "linked subfolders are reported, and the other pairs are compared" with sce
     expect run_command("old --compare new") == CommandResult {
       exit_code: 2,
       stdout: lines,
-      stderr: folder_link_at("old/s") + folder_link_at("new/s"),
+      stderr: folder_link_message("old/s") + folder_link_message("new/s"),
     }
   })
 }
@@ -409,7 +405,7 @@ test "nothing is called missing from a linked subfolder" with scenarios {
   files: List<(Str, Str)> = [("3/a.xmp", album_3), ("old/notes", ""), ("new/s/a.xmp", album_3)]
   with_links(files, [("old/s", "../3")], () => {
     expect run_command(each("old --compare new", "new --compare old"))
-      == CommandResult { exit_code: 2, stderr: folder_link_at("old/s") }
+      == CommandResult { exit_code: 2, stderr: folder_link_message("old/s") }
   })
 }
 
@@ -418,7 +414,7 @@ test "a link into a closed folder is reported, since it may lead to a folder" wi
   with_links(files, [("old/s", "../closed/s")], () => {
     main_host().run_function(() => file_details.chmod("closed", 0))
     expect run_command("old --compare new")
-      == CommandResult { exit_code: 2, stderr: denial_of("old/s") }
+      == CommandResult { exit_code: 2, stderr: denied_message("old/s") }
   })
 }
 

@@ -11,20 +11,24 @@ import ./samples { sidecar_of }
 const sidecar: Text = sidecar_of("<e:b>2</e:b><e:a>1</e:a>")
 const canonical: Text = normalize(sidecar)
 
-fn with_tool(scene: fn()) {
-  files = [("in.xmp", sidecar), ("bad.xmp", "\n  \u{1}")]
+// Installs the program on a machine that has these files, each a path and its text.
+fn with_files(files: [(Str, Str)], scene: fn()) {
   scenarios.run(main, autostart: false, files: files.map(x => (x.0, x.1.bytes)), scene)
 }
 
+fn with_inputs(scene: fn()) {
+  with_files([("in.xmp", sidecar), ("bad.xmp", "\n  \u{1}")], scene)
+}
+
 test "reads a file or standard input, and prints the result" with scenarios {
-  with_tool(() => {
+  with_inputs(() => {
     expect run_command("in.xmp") == CommandResult { stdout: canonical }
     expect run_command(each("", "-"), input: sidecar) == CommandResult { stdout: canonical }
   })
 }
 
 test "a refusal names the file, line and column, and prints no result" with scenarios {
-  with_tool(() => {
+  with_inputs(() => {
     expect run_command("bad.xmp") == CommandResult {
       exit_code: 1,
       stderr: "xmpnorm: bad.xmp:2:3: XML doesn't allow the character U+0001\n",
@@ -38,7 +42,7 @@ test "a refusal names the file, line and column, and prints no result" with scen
 }
 
 test "a refusal can't send control characters to the terminal" with scenarios {
-  with_tool(() => {
+  with_inputs(() => {
     result = run_command("", input: sidecar_of("<e:a rdf:parseType='&#10;&#x9B;'/>"))
     expect result.exit_code == 1 and result.stderr.starts_with("xmpnorm: <stdin>:3:6: ")
     expect result.stderr.lines().size == 1 and not result.stderr.contains("\u{9B}")
@@ -46,7 +50,7 @@ test "a refusal can't send control characters to the terminal" with scenarios {
 }
 
 test "a missing file or a wrong option exits with 2" with scenarios {
-  with_tool(() => {
+  with_inputs(() => {
     expect run_command("x")
       == CommandResult { exit_code: 2, stderr: "xmpnorm: \"x\": no such file or folder\n" }
     expect run_command("--frobnicate").exit_code == 2
@@ -55,7 +59,7 @@ test "a missing file or a wrong option exits with 2" with scenarios {
 }
 
 test "a reader that goes away ends the tool with 141" with scenarios {
-  with_tool(() => {
+  with_inputs(() => {
     process = start_command("in.xmp")
     process.close_output()
     expect process.wait_for_exit(1m) == 141
@@ -63,7 +67,7 @@ test "a reader that goes away ends the tool with 141" with scenarios {
 }
 
 test "--output saves to a new file, or in place" with scenarios {
-  with_tool(() => {
+  with_inputs(() => {
     expect run_command("in.xmp -o out.xmp") == CommandResult {}
     expect read_file("out.xmp") == canonical and read_file("in.xmp") == sidecar
     expect run_command("in.xmp --output in.xmp") == CommandResult {}
@@ -72,7 +76,7 @@ test "--output saves to a new file, or in place" with scenarios {
 }
 
 test "standard input can be saved, and an output of - is printed" with scenarios {
-  with_tool(() => {
+  with_inputs(() => {
     expect run_command("-o out.xmp", input: sidecar) == CommandResult {}
     expect read_file("out.xmp") == canonical
     expect run_command("in.xmp -o -") == CommandResult { stdout: canonical }
@@ -83,7 +87,7 @@ test "standard input can be saved, and an output of - is printed" with scenarios
 test "--output given twice saves nothing, however it's spelled" with scenarios {
   first = each("-o a", "-oa", "--output a", "--output=a")
   second = each("-o a", "-ob", "--output -", "--output=b")
-  with_tool(() => {
+  with_inputs(() => {
     result = run_command("in.xmp {first} {second}")
     expect result.exit_code == 2 and result.stdout == ""
     expect result.stderr.contains("--output was given twice")
@@ -92,14 +96,14 @@ test "--output given twice saves nothing, however it's spelled" with scenarios {
 }
 
 test "a refusal leaves the output file as it was" with scenarios {
-  with_tool(() => {
+  with_inputs(() => {
     expect run_command("bad.xmp -o in.xmp").exit_code == 1 and read_file("in.xmp") == sidecar
     expect run_command("bad.xmp -o new.xmp").exit_code == 1 and read_file("new.xmp") is none
   })
 }
 
 test "a result that can't be saved exits with 3" with scenarios {
-  with_tool(() => {
+  with_inputs(() => {
     expect run_command("in.xmp -o nowhere/out.xmp") == CommandResult {
       exit_code: 3,
       stderr: "xmpnorm: couldn't write the result: \"nowhere/out.xmp\": no such file or folder\n",
@@ -109,15 +113,15 @@ test "a result that can't be saved exits with 3" with scenarios {
 
 test "whatever fails during a save in place, the file is the old one or the new one"
     with scenarios {
-  with_tool(() => check_all_or_nothing("in.xmp -o in.xmp"))
+  with_inputs(() => check_all_or_nothing("in.xmp -o in.xmp"))
 }
 
 test "whatever fails during a save to another file, that is whole or as it was" with scenarios {
-  with_tool(() => check_all_or_nothing(each("in.xmp -o new.xmp", "in.xmp -o bad.xmp")))
+  with_inputs(() => check_all_or_nothing(each("in.xmp -o new.xmp", "in.xmp -o bad.xmp")))
 }
 
 test "two runs at once act as if one ran after the other" with scenarios {
-  with_tool(() => check_concurrent("in.xmp -o in.xmp", each("in.xmp -o in.xmp", "in.xmp")))
+  with_inputs(() => check_concurrent("in.xmp -o in.xmp", each("in.xmp -o in.xmp", "in.xmp")))
 }
 
 // Runs the command again and again, and has `interrupt` come before each of its file operations in
@@ -156,7 +160,7 @@ test "a file that's saved while it's read is taken as the old one or the new one
   version = each("2", "22")
   before = sidecar_of("<e:a>1</e:a>{filler}<e:z>1</e:z>")
   after = sidecar_of("<e:a>{version}</e:a>{filler}<e:z>{version}</e:z>")
-  with_tool(() => {
+  with_inputs(() => {
     interrupt_each_step(
       "in.xmp",
       before,
@@ -171,7 +175,7 @@ test "a file that's saved while it's read is taken as the old one or the new one
 
 test "an edit that's saved after a run in place has read the file isn't lost" with scenarios {
   edited = sidecar_of("<e:caption>new</e:caption>")
-  with_tool(() => {
+  with_inputs(() => {
     (result, _) = sim.pause_at_file_operation(
       14,  // By now the file has been read, and the result hasn't been written.
       1m,
@@ -196,7 +200,7 @@ test "whenever an edit is saved during a run in place, it's normalized or left a
     with scenarios {
   edited = sidecar_of(each("<e:b>3</e:b><e:a>1</e:a>", "<e:caption>new</e:caption>", ""))
   is_renamed = each(false, true)
-  with_tool(() => {
+  with_inputs(() => {
     interrupt_each_step(
       each_command_in_place(),
       sidecar,
@@ -217,7 +221,7 @@ test "whenever an edit is saved during a run in place, it's normalized or left a
 }
 
 test "a file that's removed during a run in place isn't brought back" with scenarios {
-  with_tool(() => {
+  with_inputs(() => {
     interrupt_each_step(
       each_command_in_place(),
       sidecar,
