@@ -1,4 +1,4 @@
-// These tests run the real main on a simulated machine.
+// These tests run the real main on a simulated machine. Those of --compare are in comparing/.
 import file_details
 import io
 import server/scenarios {
@@ -12,7 +12,7 @@ const sidecar: Text = sidecar_of("<e:b>2</e:b><e:a>1</e:a>")
 const canonical: Text = normalize(sidecar)
 
 // Installs the program on a machine that has these files, each a path and its text.
-fn with_files(files: [(Str, Str)], scene: fn()) {
+pub fn with_files(files: [(Str, Str)], scene: fn()) {
   scenarios.run(main, autostart: false, files: files.map(x => (x.0, x.1.bytes)), scene)
 }
 
