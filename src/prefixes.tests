@@ -1,5 +1,5 @@
 import ./normalize { normalize }
-import ./samples { portrait_of, windows_face_of }
+import ./samples { canonical_form_of, portrait_of, windows_face_of }
 
 const stored_files = embed "../golden/"
 
@@ -8,21 +8,6 @@ test "each customary prefix is in a stored file" {
   for namespace, prefix in customary {
     expect stored_files.any(((_, stored)) => stored.contains(" xmlns:{prefix}=\"{namespace}\""))
   }
-}
-
-// Takes the lines from the first namespace declaration to the last property.
-fn canonical_form_of(body: Str) -> Text {
-  """
-    <?xml version="1.0" encoding="UTF-8"?>
-    <x:xmpmeta xmlns:x="adobe:ns:meta/">
-      <rdf:RDF xmlns:rdf="http://www.w3.org/1999/02/22-rdf-syntax-ns#">
-        <rdf:Description rdf:about=""
-          {body.replace("\n", "\n      ")}
-        </rdf:Description>
-      </rdf:RDF>
-    </x:xmpmeta>
-
-    """
 }
 
 test "a file that was normalized earlier gets the new prefixes, and its numbers close up" {

@@ -30,3 +30,18 @@ pub fn windows_face_of(sitter: Str) -> Text {
     </a:RegionInfo>
     """
 }
+
+// Takes the lines from the first namespace declaration to the last property.
+pub fn canonical_form_of(body: Str, about: Str = "") -> Text {
+  """
+    <?xml version="1.0" encoding="UTF-8"?>
+    <x:xmpmeta xmlns:x="adobe:ns:meta/">
+      <rdf:RDF xmlns:rdf="http://www.w3.org/1999/02/22-rdf-syntax-ns#">
+        <rdf:Description rdf:about="{about}"
+          {body.replace("\n", "\n      ")}
+        </rdf:Description>
+      </rdf:RDF>
+    </x:xmpmeta>
+
+    """
+}

@@ -47,6 +47,22 @@ test "folders pair their sidecars by path, in byte order, and read no unpaired o
   })
 }
 
+test "a subfolder doesn't pair with a file of its name, and a path is escaped" with scenarios {
+  files: List<(Str, Str)> = [
+    ("old/box.xmp/a.xmp", album_3),
+    ("new/box.xmp", album_3),
+    (`old/etc..\b/a.xmp`, album_3),
+    (`new/etc..\b/a.xmp`, album_4),
+  ]
+  with_files(files, () => {
+    expect run_command("old --compare new") == CommandResult {
+      exit_code: 4,
+      stdout: "only in new: box.xmp\nonly in old: box.xmp/a.xmp\n"
+        + "changed: etc..\\\\b/a.xmp\n{album_lines}",
+    }
+  })
+}
+
 test "a file whose name begins with ._ is skipped, whatever it holds" with scenarios {
   files: List<(Str, Str)> = [
     ("old/a.xmp", album_3),
@@ -126,5 +142,14 @@ test "a folder against a file compares nothing" with scenarios {
     command = each("a --compare b/z.xmp", "a/z.xmp --compare b", "--compare b", "a --compare -")
     expect_misuse(command, "a folder can't be compared with the file")
     expect_misuse(each("a --compare c", "c --compare a"), "\"c\": no such file or folder")
+  })
+}
+
+test "a file isn't compared with the one of its name in a folder" with scenarios {
+  with_files([("old/a.xmp", album_3), ("new/a.xmp", album_3)], () => {
+    expect run_command("old --compare new/a.xmp") == CommandResult {
+      exit_code: 2,
+      stderr: "xmpnorm: a folder can't be compared with the file new/a.xmp (see --help)\n",
+    }
   })
 }

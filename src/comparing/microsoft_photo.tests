@@ -7,8 +7,8 @@ import ./helpers { expect_report }
 const with_slash = "http://ns.microsoft.com/photo/1.0/"
 const no_slash = "http://ns.microsoft.com/photo/1.0"
 
-fn with_both_declared(properties: Str) -> Text {
-  portrait_of(properties, "xmlns:s='{with_slash}' xmlns:b='{no_slash}'")
+fn with_both_declared(properties: Str, attributes: Str = "") -> Text {
+  portrait_of(properties, "xmlns:s='{with_slash}' xmlns:b='{no_slash}' {attributes}")
 }
 
 test "MicrosoftPhoto stands for either of its URIs, in a path and in --ignore" with scenarios {
@@ -78,4 +78,24 @@ test "an ignored property still uses its URI" with scenarios {
     + dc:source/\{{no_slash}}LensModel = "Tessar"
     """
   expect_report(older, newer, "--ignore MicrosoftPhoto:Rating", "{expected}\n")
+}
+
+test "a qualifier of a Bag's item shows its URI when it moves to the other" with scenarios {
+  subject = """
+    <dc:subject><rdf:Bag><rdf:li>fan</rdf:li><rdf:li rdf:value="hat" b:Rating="50"/></rdf:Bag>
+    </dc:subject>
+    """
+  older = with_both_declared(subject, `rdf:about="uuid:1" dc:type="Image"`)
+  moved = subject.replace("b:Rating", "s:Rating")
+  newer = with_both_declared(moved, `rdf:about="uuid:2" dc:type="Print"`)
+  expected = """
+    - dc:subject[2]/?\{{no_slash}}Rating = "50"
+    + dc:subject[2]/?MicrosoftPhoto:Rating = "50"
+    - dc:type = "Image"
+    + dc:type = "Print"
+    """
+  with_files([("old.xmp", older)], () => {
+    expect run_command("old.xmp --compare - --ignore rdf:about", input: newer)
+      == CommandResult { exit_code: 4, stdout: "{expected}\n" }
+  })
 }
