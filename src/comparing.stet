@@ -42,9 +42,11 @@ fn compare(options: Options) -> u8 {
   comparison.outcome.exit_code
 }
 
+// What can't be looked up counts as a file, so that reading it reports the reason.
 fn as_folder(side: cli.FileOrDash?) -> Path? {
   path = try side?.path()
-  if folders.is_folder(path) { path } else { none }
+  is_folder = folders.leads_to_folder(path) catch _ { false }
+  if is_folder { path } else { none }
 }
 
 fn report_not_folder(side: cli.FileOrDash?) -> u8 {
@@ -66,7 +68,7 @@ fn Comparison.of_files(edit self, old_file: cli.FileOrDash?, new_file: cli.FileO
 
 fn Comparison.of_folders(edit self, old_top: Path, new_top: Path) {
   (older, newer) = (folders.search(old_top), folders.search(new_top))
-  for message in older.unreadable.values() + newer.unreadable.values() {
+  for message in older.unsearched.values() + newer.unsearched.values() {
     @report_failure(:unreadable, message)
   }
 
