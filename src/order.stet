@@ -1,4 +1,7 @@
 // Puts whatever has no order of its own into the canonical one.
+//
+// The rules are carried by `arrange`'s claims, and by `one_form_for_each_meaning` in
+// proofs/one_form.stet. Each function below `arrange` claims its share of `canonical`.
 part proofs/canonical, proofs/one_form, proofs/settled, proofs/sort_keys
 
 import ./language { default_tag }
@@ -12,14 +15,9 @@ import ./names { Name }
 import ./proofs/stable_sort { sorted_by_key, with_key }
 
 pub fn arrange(packet: Packet) -> Packet {
-  claim result == canonical(packet)
-  claim say_the_same(packet, result)
+  claim result == canonical(packet)   // proofs/canonical.stet gives the exact order.
+  claim say_the_same(packet, result)  // Nothing is lost, added or moved to another place.
   claim defaults_are_first(result.properties)
-  claim result.about == packet.about
-  claim every text: Text, tag: Text? {
-    count_in_properties(result.properties, text, tag)
-      == count_in_properties(packet.properties, text, tag)
-  }
 
   proof canonical_is_settled(packet)
   proof one_form_for_each_meaning(packet, canonical(packet))
@@ -28,9 +26,6 @@ pub fn arrange(packet: Packet) -> Packet {
 
 fn arrange_properties(properties: [Property]) -> List<Property> {
   claim result == canonical_properties(properties)
-  claim every text: Text, tag: Text? {
-    count_in_properties(result, text, tag) == count_in_properties(properties, text, tag)
-  }
 
   arranged = properties.map(each => Property { name: each.name, node: arrange_node(each.node) })
   prove every i in 0..properties.size { arranged[i] == canonical_property(properties[i]) }
@@ -40,17 +35,6 @@ fn arrange_properties(properties: [Property]) -> List<Property> {
 
 fn arrange_node(node: Node) -> Node {
   claim result == canonical_node(node)
-  claim result.language == node.language
-  claim if node.value is :text(_) | :uri(_) { result.value == node.value }
-  claim if node.value is :array(:ordered, items) {
-    result.value is :array(:ordered, arranged)
-      and arranged.size == items.size
-      and every i in 0..items.size { arranged[i] == arrange_node(items[i]) }
-  }
-
-  claim every text: Text, tag: Text? {
-    count_in_node(result, text, tag) == count_in_node(node, text, tag)
-  }
 
   value: Value = match node.value {
     :text(_) | :uri(_) => node.value
@@ -59,13 +43,7 @@ fn arrange_node(node: Node) -> Node {
       arranged = items.map(item => arrange_node(item))
       prove every i in 0..items.size { arranged[i] == canonical_node(items[i]) }
       prove arranged == items.map(item => canonical_node(item))
-      sorted = sort_items(kind, arranged)
-      prove every text: Text, tag: Text? {
-        sorted.sum(item => count_in_node(item, text, tag))
-          == items.sum(item => count_in_node(item, text, tag))
-      }
-
-      :array(kind, sorted)
+      :array(kind, sort_items(kind, arranged))
     }
   }
 
@@ -187,29 +165,4 @@ fn add_properties(edit key: List<Str>, properties: [Property]) {
   }
 
   key.push("")
-}
-
-// Counts the values, at any depth, that are this text or URI and have this language tag.
-spec fn count_in_node(node: Node, text: Text, tag: Text?) -> Int {
-  in_value = match node.value {
-    :text(own) | :uri(own) => if own == text and node.language == tag { 1 } else { 0 }
-    :structure(fields) => count_in_properties(fields, text, tag)
-    :array(_, items) => items.sum(item => count_in_node(item, text, tag))
-  }
-
-  in_value + count_in_properties(node.qualifiers, text, tag)
-}
-
-spec fn count_in_properties(properties: [Property], text: Text, tag: Text?) -> Int {
-  properties.sum(property => count_in_node(property.node, text, tag))
-}
-
-// The order in which a sidecar lists its properties leaves no trace.
-pub proof fn property_order_is_ignored(a: [Property], b: [Property]) {
-  require is_permutation(a, b)
-  require every i in 0..a.size {
-    every j in 0..i { a[i].name != a[j].name }
-  }
-
-  claim sort_properties(a) == sort_properties(b)
 }

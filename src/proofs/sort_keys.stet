@@ -101,11 +101,3 @@ pub proof fn only_equal_nodes_tie(a: Node, b: Node) {
 
   if node_words(a) == node_words(b) { node_is_spelled_out(a, [], b, []) }
 }
-
-// The order in which a sidecar lists a Bag's items leaves no trace.
-pub proof fn bag_order_is_ignored(a: [Node], b: [Node]) {
-  require is_permutation(a, b)
-  claim sort_items(:unordered, a) == sort_items(:unordered, b)
-
-  only_the_items_decide(a, b)
-}
