@@ -106,17 +106,16 @@ fn Comparison.load(edit self, name: Str, read_bytes: fn() -> List<u8> fails io.E
 }
 
 fn Comparison.print_changes(edit self, heading: Str, take older: Packet?, take newer: Packet?) {
-  old_packet = older else return
-  new_packet = newer else return
-  used = old_packet.namespaces().union(new_packet.namespaces())  // An ignored name counts too.
-  found = changes.between(
-    ignoring.leave_out(@ignored, old_packet),
-    ignoring.leave_out(@ignored, new_packet),
-  )
+  found = listing.between(older else return, newer else return, @ignored)
   if found.is_empty() { return }
   @record(:different)
+  print_listing(heading, found)
+}
+
+// Gathers lines into larger writes, without holding a long listing whole.
+fn print_listing(heading: Str, lines: Listing) {
   var pending: Text = heading
-  listing.write(found, used, line => {
+  lines.write(line => {
     if pending.size >= print_after_bytes { io.write_stdout(replace(edit pending, "")) }
     pending.add(line)
   })
@@ -139,6 +138,7 @@ fn Comparison.record(edit self, outcome: Outcome) {
   if Int(outcome) > Int(@outcome) { @outcome = outcome }
 }
 
+// These three are about the steps that `listing.between` takes to find the changes.
 pub proof fn no_changes_if_and_only_if_the_canonical_forms_match(a: [u8], b: [u8]) {
   claim if normalize(a) returns from_a
       and normalize(b) returns from_b

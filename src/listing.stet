@@ -1,79 +1,78 @@
-// Words changes as lines such as `- dc:subject[2] = "fan"`.
+// Lists how two packets differ, in lines such as `- dc:subject[2] = "fan"`.
 import ./changes { Change, Step }
-import ./model { Node }
+import ./ignoring { Pattern }
+import ./model { Node, Packet }
 import ./names { Name }
 import ./prefixes
 
-// Hands over a line at a time. Each repeats its path, so together they can dwarf the sidecars.
-// `used` has every namespace that either sidecar uses.
-pub fn write<E>(changes: [Change], used: Set<Text>, add: fn(Str) fails E) {
-  var old_path = "", new_path = ""
-  for change in changes {
-    write_change(change, edit old_path, edit new_path, used, add)
-  }
+// `namespaces` has every one that either packet uses, since a name's prefix depends on them.
+pub type Listing { changes: List<Change>, namespaces: Set<Text> }
+
+// Both packets have to be in canonical order.
+pub fn between(take older: Packet, take newer: Packet, ignored: [Pattern]) -> Listing {
+  namespaces = older.namespaces().union(newer.namespaces())  // An ignored name counts too.
+  found = changes.between(ignoring.leave_out(ignored, older), ignoring.leave_out(ignored, newer))
+  Listing { changes: found, namespaces }
 }
 
-// This and `write_whole` leave each path as they found it.
-fn write_change<E>(
-  change: Change,
-  edit old_path: Text,
-  edit new_path: Text,
-  used: Set<Text>,
-  add: fn(Str) fails E,
-) {
+pub fn Listing.is_empty(self) -> Bool { @changes.is_empty() }
+
+// Hands over a line at a time. Each repeats its path, so together they can dwarf the sidecars.
+pub fn Listing.write<E>(self, add: fn(Str) fails E) {
+  var older = Side { sign: "-", namespaces: @namespaces }
+  var newer = Side { sign: "+", namespaces: @namespaces }
+  for change in @changes { write_change(change, edit older, edit newer, add) }
+}
+
+// Writes one packet's lines. `path` leads to the value that it's in.
+type Side { sign: Str, namespaces: read Set<Text>, path: Text = "" }
+
+fn write_change<E>(change: Change, edit older: Side, edit newer: Side, add: fn(Str) fails E) {
   match change {
-    :removed(step, node) => write_whole("-", edit old_path, step, node, used, add)
-    :added(step, node) => write_whole("+", edit new_path, step, node, used, add)
+    :removed(step, node) => older.write_whole(step, node, add)
+    :added(step, node) => newer.write_whole(step, node, add)
     :inside(old_step, new_step, changes) => {
-      (old_size, new_size) = (old_path.size, new_path.size)
-      add_step(edit old_path, old_step, used)
-      add_step(edit new_path, new_step, used)
-      for inner in changes { write_change(inner, edit old_path, edit new_path, used, add) }
-      old_path.truncate(old_size)
-      new_path.truncate(new_size)
+      (old_outer, new_outer) = (older.enter(old_step), newer.enter(new_step))
+      for inner in changes { write_change(inner, edit older, edit newer, add) }
+      older.leave(old_outer)
+      newer.leave(new_outer)
     }
   }
 }
 
-fn write_whole<E>(
-  sign: Str,
-  edit path: Text,
-  step: Step,
-  node: Node,
-  used: Set<Text>,
-  add: fn(Str) fails E,
-) {
-  outer_size = path.size
-  add_step(edit path, step, used)
-  add("{sign} {path} = {spell_value(node)}\n")
+fn Side.write_whole<E>(edit self, step: Step, node: Node, add: fn(Str) fails E) {
+  outer = @enter(step)
+  add("{@sign} {@path} = {spell_value(node)}\n")
   match node.value {
     :text(_) | :uri(_) => {}
-    :structure(fields) => for field in fields {
-      write_whole(sign, edit path, :field(field.name), field.node, used, add)
-    }
-    :array(_, items) => for at, item in items {
-      write_whole(sign, edit path, :item(at + 1), item, used, add)
-    }
+    :structure(fields) => for field in fields { @write_whole(:field(field.name), field.node, add) }
+    :array(_, items) => for at, item in items { @write_whole(:item(at + 1), item, add) }
   }
 
   for qualifier in node.qualifiers {
-    write_whole(sign, edit path, :qualifier(qualifier.name), qualifier.node, used, add)
+    @write_whole(:qualifier(qualifier.name), qualifier.node, add)
   }
 
-  path.truncate(outer_size)
+  @leave(outer)
 }
 
-fn add_step(edit path: Text, step: Step, used: Set<Text>) {
-  path.add(match step {
-    :field(name) if path.is_empty() => spell_name(name, used)
-    :field(name) => "/{spell_name(name, used)}"
-    :qualifier(name) => "/?{spell_name(name, used)}"
+// Adds a step to the path. It returns the size that the path had, for `leave`.
+fn Side.enter(edit self, step: Step) -> Size {
+  outer_size = @path.size
+  @path.add(match step {
+    :field(name) if @path.is_empty() => @spell_name(name)
+    :field(name) => "/{@spell_name(name)}"
+    :qualifier(name) => "/?{@spell_name(name)}"
     :item(place) => "[{place}]"
   })
+
+  outer_size
 }
 
-fn spell_name(name: Name, used: Set<Text>) -> Text {
-  if prefixes.customary_among(used, name.namespace) is some(prefix) {
+fn Side.leave(edit self, outer_size: Size) { @path.truncate(outer_size) }
+
+fn Side.spell_name(self, name: Name) -> Text {
+  if prefixes.customary_among(@namespaces, name.namespace) is some(prefix) {
     return "{prefix}:{name.local}"
   }
 

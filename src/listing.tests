@@ -2,10 +2,8 @@ import ./normalize { read_arranged }
 import ./samples { portrait_of, sidecar_of }
 
 fn lines_between(older: Str, newer: Str) -> List<Text> {
-  (old_packet, new_packet) = (read_arranged(older), read_arranged(newer))
-  used = old_packet.namespaces().union(new_packet.namespaces())
   var lines = List<Text>()
-  write(changes.between(old_packet, new_packet), used, line => {
+  between(read_arranged(older), read_arranged(newer), ignored: []).write(line => {
     lines.push(line.strip_suffix("\n") else panic("each line has an ending"))
   })
 

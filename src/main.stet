@@ -10,7 +10,7 @@ import system
 import ./changes
 import ./folders { Sidecar }
 import ./ignoring { Pattern }
-import ./listing
+import ./listing { Listing }
 import ./model { Packet, Property }
 import ./names
 import ./normalize { normalize, read_arranged }
