@@ -6,9 +6,6 @@ import ./prefixes
 // With no `local`, it covers all of the namespace.
 pub data Pattern { namespace: Text, local: Text? }
 
-// rdf:about isn't a property, so `rdf:*` doesn't cover it, and only this does.
-const about: Pattern = Pattern { namespace: names.rdf_namespace, local: "about" }
-
 // Reads `prefix:name` or `{URI}name`, where the name may be `*`. A prefix gives a pattern for each
 // of its namespaces.
 pub fn parse(text: Str) -> List<Pattern>? {
@@ -54,13 +51,18 @@ pub fn leave_out(patterns: [Pattern], take packet: Packet) -> Packet {
   claim result.properties
     == (old packet).properties.filter(property => not is_ignored(patterns, property.name))
 
-  if patterns.has(about) { packet.about = "" }
+  // rdf:about isn't a property, so `rdf:*` doesn't cover it.
+  if patterns.any(pattern => pattern.is_exactly(names.rdf_about)) { packet.about = "" }
   packet.properties.retain(property => not patterns.any(pattern => pattern.covers(property.name)))
   packet
 }
 
 fn Pattern.covers(self, name: Name) -> Bool {
   @namespace == name.namespace and (@local is none or @local == name.local)
+}
+
+fn Pattern.is_exactly(self, name: Name) -> Bool {
+  @namespace == name.namespace and @local == name.local
 }
 
 test "a NAME has a customary prefix or any namespace" {
