@@ -6,7 +6,7 @@ import ./model { ArrayKind, Node, Packet, Property }
 import ./names { Name, meta_namespace, rdf_namespace, xml_namespace }
 import ./proofs/pieces {
   Piece, in_attribute, in_attributes, in_content, in_element, in_node, in_packet, in_properties,
-  in_subject, is_kept, is_xml_lang,
+  in_subject, is_kept, is_xml_lang, keeps_attributes_and_content,
 }
 import ./source { Problem, problem }
 
@@ -100,7 +100,7 @@ fn is_about(name: Name) -> Bool {
 }
 
 // Reads the value of a property or an item. A packet's own properties have a depth of 1.
-fn read_node(element: Element, depth: Int) -> Node {
+fn read_dropping_empty_tag(element: Element, depth: Int) -> Node {
   claim every piece: Piece {
     if succeeds {
       is_kept(piece, in_element(element, piece), in_node(result, piece))
@@ -108,20 +108,20 @@ fn read_node(element: Element, depth: Int) -> Node {
   }
 
   // An empty tag means that there's no language (XML 1.0, section 2.12).
-  var node = read_tagged(element, depth)
+  var node = read_keeping_empty_tag(element, depth)
   if node.language == "" { node.language = none }
   node
 }
 
-// Keeps an empty tag, since one on rdf:value still has to agree with the one on its property.
-fn read_tagged(element: Element, depth: Int) -> Node {
+// An rdf:value's tag has to agree with the one on its property, even if either is empty.
+fn read_keeping_empty_tag(element: Element, depth: Int) -> Node {
   claim every piece: Piece {
     if succeeds {
       is_kept(piece, in_element(element, piece), in_node(result, piece))
     }
   }
 
-  var node = read_value(element, depth)
+  var node = read_apart_from_tag(element, depth)
   if element.attributes.first_where(each => is_language(each.name)) is some(attribute) {
     tag = language.canonical_case(attribute.value)
     if node.language is some(inner) and inner != tag {
@@ -136,16 +136,10 @@ fn read_tagged(element: Element, depth: Int) -> Node {
 
 fn is_language(name: Name) -> Bool { name.namespace == xml_namespace and name.local == "lang" }
 
-// Reads all of a property element but its xml:lang.
-fn read_value(element: Element, depth: Int) -> Node {
-  claim every piece: Piece {
-    if succeeds {
-      is_kept(
-        piece,
-        in_attributes(element.attributes, piece) + in_content(element, piece),
-        in_node(result, piece),
-      )
-    }
+// Reads all of a property element but its own xml:lang, in whichever of four spellings it has.
+fn read_apart_from_tag(element: Element, depth: Int) -> Node {
+  claim if succeeds {
+    keeps_attributes_and_content(result, element.attributes, element)
   }
 
   attributes = element.attributes.filter(each => not is_language(each.name))
@@ -153,43 +147,75 @@ fn read_value(element: Element, depth: Int) -> Node {
     in_attributes(attributes, piece) == in_attributes(element.attributes, piece)
   }
 
-  var fields = Fields { depth: depth + 1 }
   if attributes.first_where(each => each.name.is_rdf("parseType")) is some(kind) {
-    if kind.value != "Resource" {
-      fail problem(kind.offset, "XMP can't represent {kind.written}=\"{kind.value}\"")
-    }
-
-    if attributes.first_where(each => each.name != kind.name) is some(other) {
-      fail misplaced(other, element)
-    }
-
-    fields.add_children(element)
+    read_as_parse_type(element, attributes, kind, depth)
   } else if not element.children.is_empty() {
-    if attributes.first() is some(attribute) { fail misplaced(attribute, element) }
-    return read_nested(only_child(element), depth)
+    read_as_nested(element, attributes, depth)
   } else if attributes.is_empty() {
-    return Node { value: :text(element.text) }
+    read_as_text(element)
   } else {
-    for at, attribute in attributes {
-      invariant every piece: Piece {
-        fields.holds(piece) >= in_attributes(attributes[..at], piece)
-      }
+    read_as_attributes(element, attributes, depth)
+  }
+}
 
-      if attribute.name.is_rdf("resource") {
-        fields.set_value(Node { value: :uri(attribute.value) }, attribute.offset)
-      } else {
-        fields.add_attribute(attribute)
-      }
-    }
+// Reads <e:a rdf:parseType="Resource"><e:field>1</e:field></e:a>.
+fn read_as_parse_type(
+  element: Element,
+  attributes: [Attribute],
+  kind: Attribute,
+  depth: Int,
+) -> Node {
+  require kind.name.is_rdf("parseType")
+  claim if succeeds { keeps_attributes_and_content(result, attributes, element) }
 
-    refuse_text(element)
+  if kind.value != "Resource" {
+    fail problem(kind.offset, "XMP can't represent {kind.written}=\"{kind.value}\"")
   }
 
+  if attributes.first_where(each => each.name != kind.name) is some(other) {
+    fail misplaced(other, element)
+  }
+
+  var fields = Fields { depth: depth + 1 }
+  fields.add_children(element)
+  fields.into_node()
+}
+
+// Reads <e:a><rdf:Bag/></e:a>, or the same with another array, rdf:Description or a typed node.
+fn read_as_nested(element: Element, attributes: [Attribute], depth: Int) -> Node {
+  claim if succeeds { keeps_attributes_and_content(result, attributes, element) }
+
+  if attributes.first() is some(attribute) { fail misplaced(attribute, element) }
+  read_inner_element(only_child(element), depth)
+}
+
+// Reads <e:a>text</e:a>.
+fn read_as_text(element: Element) -> Node { Node { value: :text(element.text) } }
+
+// Reads <e:a e:field="1"/> or <e:a rdf:resource="uri"/>.
+fn read_as_attributes(element: Element, attributes: [Attribute], depth: Int) -> Node {
+  require element.children.is_empty()
+  claim if succeeds { keeps_attributes_and_content(result, attributes, element) }
+
+  var fields = Fields { depth: depth + 1 }
+  for at, attribute in attributes {
+    invariant every piece: Piece {
+      fields.holds(piece) >= in_attributes(attributes[..at], piece)
+    }
+
+    if attribute.name.is_rdf("resource") {
+      fields.set_value(Node { value: :uri(attribute.value) }, attribute.offset)
+    } else {
+      fields.add_attribute(attribute)
+    }
+  }
+
+  refuse_text(element)
   fields.into_node()
 }
 
 // Reads the one element inside a property element.
-fn read_nested(element: Element, depth: Int) -> Node {
+fn read_inner_element(element: Element, depth: Int) -> Node {
   claim every piece: Piece {
     if succeeds {
       is_kept(piece, in_element(element, piece), in_node(result, piece))
@@ -238,7 +264,7 @@ fn read_items(array: Element, depth: Int) -> List<Node> {
 
     if not child.name.is_rdf("li") { fail unexpected(child, "rdf:li") }
     check_depth(depth, child.offset)
-    items.push(read_node(child, depth))
+    items.push(read_dropping_empty_tag(child, depth))
   }
 
   items
@@ -325,10 +351,11 @@ fn Fields.add_children(edit self, parent: Element) {
     }
 
     if child.name.is_rdf("value") {
-      @set_value(read_tagged(child, @depth - 1), child.offset)
+      @set_value(read_keeping_empty_tag(child, @depth - 1), child.offset)
     } else {
       @take_name(child.name, child.written, child.offset)
-      @properties.push(Property { name: child.name, node: read_node(child, @depth) })
+      node = read_dropping_empty_tag(child, @depth)
+      @properties.push(Property { name: child.name, node })
     }
   }
 }

@@ -13,6 +13,20 @@ pub spec fn is_kept(piece: Piece, found: Int, kept: Int) -> Bool {
   kept >= if piece is :value(_) { found } else { min(found, 1) }
 }
 
+pub spec fn keeps_attributes_and_content(
+  node: Node,
+  attributes: [Attribute],
+  element: Element,
+) -> Bool {
+  every piece: Piece {
+    is_kept(
+      piece,
+      in_attributes(attributes, piece) + in_content(element, piece),
+      in_node(node, piece),
+    )
+  }
+}
+
 pub spec fn in_element(element: Element, piece: Piece) -> Int {
   claim result >= 0
 
