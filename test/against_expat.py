@@ -4,16 +4,16 @@
 What expat calls malformed has to be refused. What the program accepts has to keep every value, as
 expat reads the two files.
 """
-import os
 import random
 import re
-import subprocess
 from collections import Counter
 from pathlib import Path
 from xml.etree import ElementTree
 
+from plumbing import RDF_URI, rounds_or, run
+
 EXAMPLES = Path(__file__).resolve().parent.parent / "examples"
-RDF = "{http://www.w3.org/1999/02/22-rdf-syntax-ns#}"
+RDF = f"{{{RDF_URI}}}"
 LANG = "{http://www.w3.org/XML/1998/namespace}lang"
 SPELLING = {RDF + "parseType", RDF + "about", "about", "{adobe:ns:meta/}xmptk"}
 PIECES = [
@@ -38,15 +38,15 @@ def values(xml):
 
 def check(xml):
     """Returns whether the program accepted the input."""
-    run = subprocess.run([os.environ["PROGRAM"]], input=xml, capture_output=True, timeout=60)
-    if run.returncode != 0:
-        assert run.returncode == 1 and not run.stdout, (xml, run)
-        assert re.fullmatch(rb"xmpnorm: <stdin>:\d+:\d+: .+\n", run.stderr), (xml, run)
+    result = run(stdin=xml)
+    if result.returncode != 0:
+        assert result.returncode == 1 and not result.stdout, (xml, result)
+        assert re.fullmatch(rb"xmpnorm: <stdin>:\d+:\d+: .+\n", result.stderr), (xml, result)
         return False
     try:
-        assert values(run.stdout) == values(xml), (xml, run.stdout)
+        assert values(result.stdout) == values(xml), (xml, result.stdout)
     except ElementTree.ParseError as error:
-        raise AssertionError((xml, run.stdout)) from error
+        raise AssertionError((xml, result.stdout)) from error
     return True
 
 
@@ -54,7 +54,7 @@ samples = [path.read_bytes() for path in sorted(EXAMPLES.glob("*.xmp"))]
 assert len(samples) == 3 and all(check(sample) for sample in samples)
 
 rng = random.Random(16684)
-rounds = int(os.environ.get("ROUNDS", 2000))
+rounds = rounds_or(2000)
 accepted = 0
 for _ in range(rounds):
     sample = rng.choice(samples)

@@ -3,14 +3,13 @@
 
 The model works on the canonical forms that the program prints, which it reads with another parser.
 """
-import os
 import random
-import subprocess
 from collections import namedtuple
 from itertools import zip_longest
 from xml.etree import ElementTree
 
-RDF_URI = "http://www.w3.org/1999/02/22-rdf-syntax-ns#"
+from plumbing import RDF_URI, rounds_or, run, sidecar
+
 DC_URI = "http://purl.org/dc/elements/1.1/"
 RDF = f"{{{RDF_URI}}}"
 MICROSOFT_URI = "http://ns.microsoft.com/photo/1.0"
@@ -151,23 +150,20 @@ class Author:
         return f"<{name}{attributes}>{content}</{name}>"
 
 
-def run(*arguments):
-    done = subprocess.run([os.environ["PROGRAM"], *arguments], capture_output=True, timeout=60)
-    assert not done.stderr, done
-    return done.returncode, done.stdout.decode()
+def code_and_output(*arguments):
+    result = run(*arguments)
+    assert not result.stderr, result
+    return result.returncode, result.stdout.decode()
 
 
 def save_and_normalize(path, author):
     properties = author.properties("", 1 + author.seed % 3)
     values = {name: author.pick(name, [None, "", "u", "v"]) for name in ["rdf:about", "m:a", "n:a"]}
     attributes = "".join(f" {name}='{text}'" for name, text in values.items() if text is not None)
-    with open(path, "w", encoding="utf-8") as file:
-        file.write(
-            f"<rdf:RDF xmlns:rdf='{RDF_URI}' xmlns:dc='{DC_URI}' xmlns:e='urn:e'>"
-            f"<rdf:Description xmlns:m='{MICROSOFT_URI}' xmlns:n='{MICROSOFT_URI}/'{attributes}>"
-            f"{properties}</rdf:Description></rdf:RDF>"
-        )
-    return run(path)[1]
+    declared = f"xmlns:dc='{DC_URI}' xmlns:m='{MICROSOFT_URI}' xmlns:n='{MICROSOFT_URI}/'"
+    with open(path, "wb") as file:
+        file.write(sidecar(properties, declared + attributes))
+    return code_and_output(path)[1]
 
 
 def expected(forms, ignored):
@@ -191,18 +187,18 @@ ALSO_IGNORED = [
     ("MicrosoftPhoto:a", [f"{{{MICROSOFT_URI}}}a", f"{{{MICROSOFT_URI}/}}a"]),
     (f"{{{MICROSOFT_URI}}}*", [f"{{{MICROSOFT_URI}}}a", f"{{{MICROSOFT_URI}}}b"]),
 ]
-rounds, matches = int(os.environ.get("ROUNDS", 1000)), 0
+rounds, matches = rounds_or(1000), 0
 for seed in range(rounds):
     forms = [
         save_and_normalize("old", Author(seed, edit_rate=0)),
         save_and_normalize("new", Author(seed, edit_rate=0.08)),
     ]
-    found = run("old", "--compare", "new")
+    found = code_and_output("old", "--compare", "new")
     assert found == expected(forms, []), (forms, found)
     assert (found == (0, "")) == (forms[0] == forms[1]), (forms, found)
     matches += forms[0] == forms[1]
     name, ignored = IGNORED[seed % 2]
     other_name, also_ignored = ALSO_IGNORED[seed % 5]
-    found = run("old", "--compare", "new", "--ignore", name, "--ignore", other_name)
+    found = code_and_output("old", "--compare", "new", "--ignore", name, "--ignore", other_name)
     assert found == expected(forms, ignored + also_ignored), (forms, name, other_name, found)
 assert rounds // 50 < matches < rounds // 2, matches

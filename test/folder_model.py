@@ -5,26 +5,14 @@ The model asks the system what each name is and where it leads.
 """
 import os
 import random
-import subprocess
 from collections import Counter
+
+from plumbing import read_source, rounds_or, run, write_source
 
 NAMES = ["a.xmp", "b.XMP", "s", "s2", "._a.xmp", "._s", ".a.xmp", "_a._.xmp"]
 NAMES += ["..\\a.xmp", "a\\..xmp", "etc..\\b", "s.. \\b", "a..b\\.xmp"]
 TARGETS = NAMES + [".", "..", "nowhere", "s/a.xmp", "../a.xmp", "s/../a.xmp", "a.xmp/s"]
 TARGETS += ["../..", "../../a.xmp", "nowhere/../../a.xmp", ".//a.xmp"]
-
-
-def write(path, value):
-    with open(path, "w") as file:
-        file.write(
-            "<RDF xmlns='http://www.w3.org/1999/02/22-rdf-syntax-ns#'>"
-            f"<Description xmlns:d='http://purl.org/dc/elements/1.1/' d:source='{value}'/></RDF>"
-        )
-
-
-def read(path):
-    with open(path) as file:
-        return file.read().split("'")[-2]
 
 
 def fill(folder, pick, place=""):
@@ -36,7 +24,7 @@ def fill(folder, pick, place=""):
     for name in NAMES:
         path, kind = f"{folder}/{name}", pick(place + name, kinds)
         if kind == "file":
-            write(path, pick(f"{place}{name} value", "12"))
+            write_source(path, pick(f"{place}{name} value", "12"))
         elif kind == "link":
             os.symlink(pick(f"{place}{name} target", targets), path)
         elif kind == "folder":
@@ -94,9 +82,9 @@ def expected(old, new):
             report += f"only in {'old' if relative in olds else 'new'}: {relative}\n"
         elif not all(map(os.path.exists, paths)):
             errors.update({path: "" for path in paths if not os.path.exists(path)})
-        elif read(paths[0]) != read(paths[1]):
+        elif read_source(paths[0]) != read_source(paths[1]):
             report += f"changed: {relative}\n"
-            report += '- dc:source = "%s"\n+ dc:source = "%s"\n' % tuple(map(read, paths))
+            report += '- dc:source = "%s"\n+ dc:source = "%s"\n' % tuple(map(read_source, paths))
     return report.replace("\\", "\\\\"), errors
 
 
@@ -111,19 +99,18 @@ def check(seed):
     fill(old, pick)
     fill(new, pick)
     report, errors = expected(old, new)
-    command = [os.environ["PROGRAM"], old, "--compare", new]
-    run = subprocess.run(command, capture_output=True, text=True, timeout=60)
-    assert run.returncode == (2 if errors else 4 if report else 0), (run, report, errors)
-    assert run.stdout == report, (run, report)
-    lines = run.stderr.replace("\\x5c", "\\").splitlines()  # The library escapes a backslash.
+    result = run(old, "--compare", new)
+    assert result.returncode == (2 if errors else 4 if report else 0), (result, report, errors)
+    assert result.stdout.decode() == report, (result, report)
+    # The library escapes a backslash.
+    lines = result.stderr.decode().replace("\\x5c", "\\").splitlines()
     messages = [line.removeprefix('xmpnorm: "').split('": ') for line in lines]
-    assert sorted(message[0] for message in messages) == sorted(errors), (run, errors)
-    assert all(errors[path] in reason for path, reason in messages), (run, errors)
-    return run.returncode
+    assert sorted(message[0] for message in messages) == sorted(errors), (result, errors)
+    assert all(errors[path] in reason for path, reason in messages), (result, errors)
+    return result.returncode
 
 
-os.mkdir("outside")
-write("outside/a.xmp", 1)
-rounds = int(os.environ.get("ROUNDS", 1000))
+write_source("outside/a.xmp", 1)
+rounds = rounds_or(1000)
 codes = Counter(check(seed) for seed in range(rounds))
 assert all(codes[code] > rounds // 50 for code in (0, 2, 4)), codes

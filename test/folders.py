@@ -1,16 +1,8 @@
 #!/usr/bin/env python3
-"""Compares real folders, for what a simulated disk doesn't show: links, pipes and odd names."""
+"""Compares folders on a real disk, with links, pipes, devices and odd names in them."""
 import os
-import subprocess
 
-
-def write(path, value):
-    os.makedirs(os.path.dirname(path), exist_ok=True)
-    with open(path, "w") as file:
-        file.write(
-            "<RDF xmlns='http://www.w3.org/1999/02/22-rdf-syntax-ns#'>"
-            f"<Description xmlns:d='http://purl.org/dc/elements/1.1/' d:source='{value}'/></RDF>"
-        )
+from plumbing import run, write_source
 
 
 def snapshot():
@@ -20,12 +12,11 @@ def snapshot():
 
 def check(old, new, code, output, unreadable=()):
     before = snapshot()
-    command = [os.environ["PROGRAM"], old, "--compare", new]
-    run = subprocess.run(command, capture_output=True, timeout=60)
-    assert (run.returncode, run.stdout) == (code, output), run
-    errors = run.stderr.decode().splitlines()
-    assert len(errors) == len(unreadable), run
-    assert all(path in error for path, error in zip(unreadable, errors)), run
+    result = run(old, "--compare", new)
+    assert (result.returncode, result.stdout) == (code, output), result
+    errors = result.stderr.decode().splitlines()
+    assert len(errors) == len(unreadable), result
+    assert all(path in error for path, error in zip(unreadable, errors)), result
     assert snapshot() == before
 
 
@@ -35,9 +26,9 @@ def changed(name):
 
 # Links to files are followed, even out of the folder. Links to folders aren't, except at the top.
 for name in ["absolute", "inner", "outer", "box/a"]:
-    write(f"links/old/{name}.xmp", 1)
-write("links/elsewhere/a.xmp", 2)
-write("links/new/target.txt", 2)
+    write_source(f"links/old/{name}.xmp", 1)
+write_source("links/elsewhere/a.xmp", 2)
+write_source("links/new/target.txt", 2)
 os.symlink(os.path.abspath("links/elsewhere/a.xmp"), "links/new/absolute.xmp")
 os.symlink("target.txt", "links/new/inner.xmp")
 os.symlink("../elsewhere/a.xmp", "links/new/outer.xmp")
@@ -57,10 +48,10 @@ limit = (
 for case, name in enumerate(["..\\a.xmp", "etc..\\b/a.xmp"]):
     old, new, alias = (f"dots{case}/{each}" for each in ["old", "new", "alias"])
     link, up = f"{old}/{name}", "../" * name.count("/")
-    write(f"{new}/{name}", 1)
-    write(f"{os.path.dirname(link)}/near.txt", 1)
-    write(f"{old}/t.txt", 1)
-    write(f"dots{case}/t.txt", 1)
+    write_source(f"{new}/{name}", 1)
+    write_source(f"{os.path.dirname(link)}/near.txt", 1)
+    write_source(f"{old}/t.txt", 1)
+    write_source(f"dots{case}/t.txt", 1)
     os.symlink("old", alias)
     for top, target in [
         (old, "near.txt"),
@@ -77,8 +68,8 @@ for case, name in enumerate(["..\\a.xmp", "etc..\\b/a.xmp"]):
 
 # A broken link, a pipe or a device is unreadable if it's paired, and otherwise isn't read.
 for name in ["broken", "device", "loop", "pipe", "z"]:
-    write(f"odd/old/{name}.xmp", 1)
-write("odd/new/z.xmp", 2)
+    write_source(f"odd/old/{name}.xmp", 1)
+write_source("odd/new/z.xmp", 2)
 os.symlink("nowhere", "odd/new/broken.xmp")
 os.symlink(os.devnull, "odd/new/device.xmp")
 os.symlink("loop.xmp", "odd/new/loop.xmp")
@@ -101,8 +92,8 @@ names = [
     (b"\xff/a.xmp", rb"\xff/a.xmp"),
 ]
 for name, _ in names:
-    write(b"names/old/" + name, 1)
-    write(b"names/new/" + name, 2)
+    write_source(b"names/old/" + name, 1)
+    write_source(b"names/new/" + name, 2)
 os.mkdir("empty")
 check("names/old", "names/new", 4, b"".join(changed(shown) for _, shown in names))
 check("empty", "names/new", 4, b"".join(b"only in new: %s\n" % shown for _, shown in names))
@@ -112,6 +103,5 @@ check("empty", "empty", 0, b"")
 if os.access("/dev/full", os.W_OK):
     for new, code in [("odd/new", 3), ("empty", 3), ("odd/old", 0)]:
         with open("/dev/full", "w") as full:
-            command = [os.environ["PROGRAM"], "odd/old", "--compare", new]
-            run = subprocess.run(command, stdout=full, stderr=subprocess.PIPE, timeout=60)
-        assert run.returncode == code, run
+            result = run("odd/old", "--compare", new, stdout=full)
+        assert result.returncode == code, result

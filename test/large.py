@@ -4,31 +4,20 @@
 SCALE multiplies their sizes. A step that's quadratic runs into the time limit.
 """
 import os
-import subprocess
 import time
+
+from plumbing import run, sidecar
 
 N = 100_000 * int(os.environ.get("SCALE", 1))
 
 
-def sidecar(properties, attributes=""):
-    return (
-        "<rdf:RDF xmlns:rdf='http://www.w3.org/1999/02/22-rdf-syntax-ns#' xmlns:e='urn:e'>"
-        f"<rdf:Description {attributes}>{properties}</rdf:Description></rdf:RDF>"
-    ).encode()
-
-
-def run(xml, *arguments):
-    command = [os.environ["PROGRAM"], *arguments]
-    return subprocess.run(command, input=xml, capture_output=True, timeout=120)
-
-
 def check(name, xml, marker, count):
     start = time.monotonic()
-    first = run(xml)
+    first = run(stdin=xml)
     print(f"{name}: {len(xml) / 1e6:.1f} MB in {time.monotonic() - start:.2f} s")
     assert first.returncode == 0, (name, first.stderr)
     assert first.stdout.count(marker) == count, name
-    assert run(first.stdout).stdout == first.stdout, name
+    assert run(stdin=first.stdout).stdout == first.stdout, name
     compare(f"{name} and its canonical form", xml, first.stdout, 0)
 
 
@@ -36,7 +25,7 @@ def compare(name, old, new, line_count):
     with open("new.xmp", "wb") as file:
         file.write(new)
     start = time.monotonic()
-    report = run(old, "--compare", "new.xmp")
+    report = run("--compare", "new.xmp", stdin=old)
     print(f"{name}: compared in {time.monotonic() - start:.2f} s")
     assert report.returncode == (4 if line_count else 0), (name, report.stderr)
     assert report.stdout.count(b"\n") == line_count, name
@@ -92,5 +81,5 @@ compare_edited("one more copy", copies, "<rdf:Bag>", "<rdf:Bag><rdf:li>v</rdf:li
 fields = f"<rdf:Description>{each('<e:p{0}>v</e:p{0}>')}</rdf:Description>"
 compare_edited("every field's name", fields, "e:p", "e:q", 2 * N)
 
-too_deep = run(sidecar("<e:a rdf:parseType='Resource'>" * N + "</e:a>" * N))
+too_deep = run(stdin=sidecar("<e:a rdf:parseType='Resource'>" * N + "</e:a>" * N))
 assert too_deep.returncode == 1 and b"nested too deeply" in too_deep.stderr, too_deep.stderr

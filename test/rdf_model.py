@@ -4,14 +4,13 @@
 Unlike src/spellings.tests, it begins with the XML, so it has types, rdf:value inside rdf:value,
 and mixtures that have to be refused. The model follows ISO 16684-1, README.md and NOTES.md.
 """
-import os
 import random
 import re
-import subprocess
 from collections import namedtuple
 from xml.etree import ElementTree
 
-RDF_URI = "http://www.w3.org/1999/02/22-rdf-syntax-ns#"
+from plumbing import RDF_URI, rounds_or, run, sidecar
+
 RDF = f"{{{RDF_URI}}}"
 LANG = "{http://www.w3.org/XML/1998/namespace}lang"
 TYPE, VALUE = RDF + "type", RDF + "value"
@@ -141,23 +140,19 @@ def any_property(name, levels):
     return f"<{name}{attributes}>{content}</{name}>"
 
 
-rounds = int(os.environ.get("ROUNDS", 4000))
+rounds = rounds_or(4000)
 forms, refused = {}, 0
 for _ in range(rounds):
-    body = any_property(rng.choice(["e:a", "e:a", "rdf:type"]), rng.randrange(1, 5))
-    xml = (
-        f"<rdf:RDF xmlns:rdf='{RDF_URI}' xmlns:e='urn:e'>"
-        f"<rdf:Description>{body}</rdf:Description></rdf:RDF>"
-    ).encode()
-    run = subprocess.run([os.environ["PROGRAM"]], input=xml, capture_output=True, timeout=60)
+    xml = sidecar(any_property(rng.choice(["e:a", "e:a", "rdf:type"]), rng.randrange(1, 5)))
+    result = run(stdin=xml)
     try:
         says(xml)
     except Refused:
-        assert run.returncode == 1 and not run.stdout, (xml, run)
+        assert result.returncode == 1 and not result.stdout, (xml, result)
         refused += 1
         continue
     # An empty tag can get a sidecar refused. Otherwise, it says what it would without one.
     meaning = says(xml.replace(b" xml:lang=''", b""))
-    assert run.returncode == 0 and says(run.stdout) == meaning, (xml, run)
-    assert forms.setdefault(meaning, run.stdout) == run.stdout, (xml, forms[meaning])
+    assert result.returncode == 0 and says(result.stdout) == meaning, (xml, result)
+    assert forms.setdefault(meaning, result.stdout) == result.stdout, (xml, forms[meaning])
 assert rounds // 20 < refused < rounds // 2, refused
