@@ -13,7 +13,6 @@ from plumbing import RDF_URI, rounds_or, run, sidecar
 DC_URI = "http://purl.org/dc/elements/1.1/"
 RDF = f"{{{RDF_URI}}}"
 MICROSOFT_URI = "http://ns.microsoft.com/photo/1.0"
-CUSTOMARY = {DC_URI: "dc", MICROSOFT_URI + "/": "MicrosoftPhoto"}
 
 # `value` is a line's VALUE. Fields and qualifiers are keyed by namespace and name.
 Node = namedtuple("Node", "value tag fields items qualifiers")
@@ -43,15 +42,24 @@ def node(element):
     return Node(f"{value} @{tag}" if tag else value, tag, fields, items, qualifiers)
 
 
+def prefixes_for(sides):
+    """If the two sides use both of MicrosoftPhoto's URIs, the one without the slash has none."""
+    used = {each.tag[1:].split("}")[0] for side in sides for each in side.iter()}
+    prefixes = {DC_URI: "dc", MICROSOFT_URI + "/": "MicrosoftPhoto"}
+    if not used >= {MICROSOFT_URI, MICROSOFT_URI + "/"}:
+        prefixes[MICROSOFT_URI] = "MicrosoftPhoto"
+    return prefixes
+
+
+def spelled(name, prefixes):
+    return f"{prefixes[name[0]]}:{name[1]}" if name[0] in prefixes else "{%s}%s" % name
+
+
 # An entry is a path and a node. Each way of pairing gives two entries, with None for a missing one.
-def spelled(name):
-    return f"{CUSTOMARY[name[0]]}:{name[1]}" if name[0] in CUSTOMARY else "{%s}%s" % name
-
-
-def by_name(old_path, olds, new_path, news):
+def by_name(old_path, olds, new_path, news, prefixes):
     for name in sorted({*olds, *news}):
         yield [
-            (path + spelled(name), side[name]) if name in side else None
+            (path + spelled(name, prefixes), side[name]) if name in side else None
             for path, side in [(old_path, olds), (new_path, news)]
         ]
 
@@ -87,24 +95,30 @@ def numbered(path, items):
     return [(f"{path}[{place}]", item) for place, item in enumerate(items, 1)]
 
 
-def whole(sign, path, found):
-    parts = [(f"{path}/{spelled(name)}", field) for name, field in found.fields.items()]
-    parts += numbered(path, found.items)
-    parts += [(f"{path}/?{spelled(name)}", each) for name, each in found.qualifiers.items()]
-    return f"{sign} {path} = {found.value}\n" + "".join(whole(sign, *part) for part in parts)
+def whole(sign, entry, prefixes):
+    if not entry:
+        return ""
+    path, found = entry
+    parts = [
+        *((f"{path}/{spelled(name, prefixes)}", each) for name, each in found.fields.items()),
+        *numbered(path, found.items),
+        *((f"{path}/?{spelled(name, prefixes)}", each) for name, each in found.qualifiers.items()),
+    ]
+    inner = "".join(whole(sign, part, prefixes) for part in parts)
+    return f"{sign} {path} = {found.value}\n{inner}"
 
 
-def lines(old, new):
+def lines(old, new, prefixes):
     if not old or not new or old[1].value != new[1].value:
-        return (whole("-", *old) if old else "") + (whole("+", *new) if new else "")
+        return whole("-", old, prefixes) + whole("+", new, prefixes)
     (old_path, a), (new_path, b) = old, new
     pair_items = {"Bag": as_bag, "Alt": as_alt}.get(a.value[:3], as_seq)
     pairs = [
-        *by_name(old_path + "/", a.fields, new_path + "/", b.fields),
+        *by_name(old_path + "/", a.fields, new_path + "/", b.fields, prefixes),
         *pair_items(numbered(old_path, a.items), numbered(new_path, b.items)),
-        *by_name(old_path + "/?", a.qualifiers, new_path + "/?", b.qualifiers),
+        *by_name(old_path + "/?", a.qualifiers, new_path + "/?", b.qualifiers, prefixes),
     ]
-    return "".join(lines(*pair) for pair in pairs)
+    return "".join(lines(*pair, prefixes) for pair in pairs)
 
 
 class Author:
@@ -169,10 +183,8 @@ def save_and_normalize(path, author):
 def expected(forms, ignored):
     sides = [ElementTree.fromstring(form)[0][0] for form in forms]
     olds, news = (named(each for each in side if each.tag not in ignored) for side in sides)
-    report = "".join(lines(*pair) for pair in by_name("", olds, "", news))
-    used = {each.tag[1:].split("}")[0] for side in sides for each in side.iter()}
-    if not used >= {MICROSOFT_URI, MICROSOFT_URI + "/"}:
-        report = report.replace(f"{{{MICROSOFT_URI}}}", "MicrosoftPhoto:")
+    prefixes = prefixes_for(sides)
+    report = "".join(lines(*pair, prefixes) for pair in by_name("", olds, "", news, prefixes))
     old_about, new_about = (quoted(side.get(RDF + "about")) for side in sides)
     if old_about != new_about and RDF + "about" not in ignored:
         report = f"- rdf:about = {old_about}\n+ rdf:about = {new_about}\n{report}"
