@@ -1,21 +1,82 @@
 # xmpnorm
 
-Rewrites an XMP sidecar (ISO 16684-1) in one canonical form. Files that say the same thing come out
-as the same bytes, whichever editor wrote them, so `cmp` and `diff` can compare them, and `--compare`
-says which facts differ. It handles simple values, structures, qualifiers, and ordered, unordered
-and alternative arrays, in any namespace. It reads UTF-8 sidecars, and not metadata inside images.
+Photo archives keep a picture's captions, names and rights in a sidecar, which is a small XMP file
+(ISO 16684-1) that's stored beside the picture. Different editors write the same facts in different
+ways, so two sidecars can look unlike each other and still say the same thing.
+
+xmpnorm rewrites a sidecar in one canonical form. Files that say the same thing come out as the same
+bytes, so `cmp` and `diff` can compare them. It can also compare two sidecars or two folders itself,
+and say which facts differ.
+
+It handles simple values, structures, qualifiers and arrays, in any namespace. An array is ordered
+(a Seq), unordered (a Bag), or a choice of alternatives such as translations (an Alt). It reads
+sidecars in UTF-8, and doesn't read the metadata inside images.
 
 ## Running it
 
-    stet release -o out/xmpnorm                    # builds it
+Build the program, and give it a sidecar. Run these commands from the project's top folder.
 
-    out/xmpnorm examples/studio.xmp                # prints the canonical form
+```sh
+stet release -o out/xmpnorm
+
+cat > /tmp/portrait.xmp <<'END'
+<rdf:RDF xmlns:rdf="http://www.w3.org/1999/02/22-rdf-syntax-ns#">
+ <rdf:Description xmlns:d="http://purl.org/dc/elements/1.1/"
+   xmlns:arc="https://archive.example/portraits/" arc:plate="G-1042">
+  <d:title><rdf:Alt>
+   <rdf:li xml:lang="FR-fr">Femme assise</rdf:li>
+   <rdf:li xml:lang="x-default">Seated woman</rdf:li>
+  </rdf:Alt></d:title>
+  <d:subject><rdf:Bag><rdf:li>studio</rdf:li><rdf:li>portrait</rdf:li></rdf:Bag></d:subject>
+ </rdf:Description>
+</rdf:RDF>
+END
+
+out/xmpnorm /tmp/portrait.xmp
+```
+
+The last command prints the canonical form.
+
+```xml
+<?xml version="1.0" encoding="UTF-8"?>
+<x:xmpmeta xmlns:x="adobe:ns:meta/">
+  <rdf:RDF xmlns:rdf="http://www.w3.org/1999/02/22-rdf-syntax-ns#">
+    <rdf:Description rdf:about=""
+        xmlns:dc="http://purl.org/dc/elements/1.1/"
+        xmlns:ns1="https://archive.example/portraits/">
+      <dc:subject>
+        <rdf:Bag>
+          <rdf:li>portrait</rdf:li>
+          <rdf:li>studio</rdf:li>
+        </rdf:Bag>
+      </dc:subject>
+      <dc:title>
+        <rdf:Alt>
+          <rdf:li xml:lang="x-default">Seated woman</rdf:li>
+          <rdf:li xml:lang="fr-FR">Femme assise</rdf:li>
+        </rdf:Alt>
+      </dc:title>
+      <ns1:plate>G-1042</ns1:plate>
+    </rdf:Description>
+  </rdf:RDF>
+</x:xmpmeta>
+```
+
+The properties and the subjects are now sorted, and the default title comes first. The attribute has
+become an element, and each namespace has a prefix that doesn't depend on the editor.
+
+To save the result and not print it, give `--output`, or `-o` for short. A save is all or nothing.
+The output may be the input itself, which is called a run in place.
+
+    out/xmpnorm /tmp/portrait.xmp -o /tmp/normalized.xmp
+    out/xmpnorm /tmp/portrait.xmp -o /tmp/portrait.xmp
+
+With no file, or with `-`, it reads standard input. examples/studio.xmp and examples/catalog.xmp
+spell the same facts in different ways, and both become examples/canonical.xmp.
+
     out/xmpnorm < examples/catalog.xmp | cmp - examples/canonical.xmp
-    out/xmpnorm examples/studio.xmp -o /tmp/a.xmp  # saves it, all or nothing
-    out/xmpnorm /tmp/a.xmp -o /tmp/a.xmp           # in place
 
-examples/studio.xmp and examples/catalog.xmp spell the same facts in different ways, and both become
-examples/canonical.xmp. What can't be represented is refused with its line and column:
+What can't be represented is refused with its line and column.
 
     $ sed 's/<arc:plate/& rdf:ID="p1"/' examples/studio.xmp | out/xmpnorm
     xmpnorm: <stdin>:9:15: XMP can't represent rdf:ID here
@@ -92,7 +153,7 @@ exit with 2 and compare nothing: a folder against a file, standard input twice, 
   `x:xmpmeta` and `rdf:RDF`, holds every property as an element.
 - Properties, fields and qualifiers are sorted by namespace URI and then by name.
 - Well-known namespaces get their customary prefixes, such as `dc` (src/prefixes.stet lists them).
-  Others get `ns1`, `ns2` and so on, in the order of their URIs.
+  Others get `ns1`, `ns2` and so on, in the order of their URIs, so adding one may renumber them.
 - `MicrosoftPhoto` is the prefix of `http://ns.microsoft.com/photo/1.0/`, with or without its last
   slash. The URI is kept as written, so those are two namespaces. In a sidecar that uses both, the
   one without the slash is numbered with the others.
@@ -132,24 +193,24 @@ none of these namespaces keeps its bytes.
   accent, though a report shows them the same way. Files named in those two ways don't pair.
 - **A very long path may be cut in a message,** which then may not show which file it's about.
 
-## What's proved, checked and tested
+## What's proved, and what's only tested
 
-A sidecar is decoded, read as XML, read as RDF, put in order, laid out and written. The proofs don't
-cover the XML reader or the layout. They say nothing about a run that runs out of memory, and only
-the one about a second pass rules out a panic.
+A sidecar goes through six steps. It's decoded, read as XML, read as RDF, put in order, laid out and
+written. What's proved holds for every input, and what's only tested holds for those that were tried.
 
-**Proved:**
-- **Decoding.** In a file that's accepted, it drops a leading byte-order mark, turns each line
-  ending into LF, and changes nothing else.
-- **Reading RDF.** In a file that's accepted, it keeps `rdf:about`, and each copy of each text and
-  attribute value that the XML reader found. Each language tag is kept at least once, apart from its
-  case. These parts are only tested:
-  - that each value keeps its name, its own tag and its place, and each array its kind
-  - that blank texts, empty arrays and structures, and a type given by an element's name are kept
-  - that nothing is added, and what becomes of `rdf:parseType`, `x:xmptk` and `x:xaptk` attributes.
-- **A tag's case.** Two tags of ASCII letters, digits, hyphens and underscores that differ only by
-  case are given the same case. Any other tag is left as it is. Which case that is, and that the
-  reader gives it to every tag, are only tested.
+### Proved
+
+The proofs don't cover the XML reader or the layout. They say nothing about a run that runs out of
+memory, and only the one about a second pass rules out a panic.
+
+- **Decoding** a file that's accepted drops a leading byte-order mark, turns each line ending into
+  LF, and changes nothing else.
+- **Reading RDF drops no value** that the XML reader found in a file that's accepted. It keeps
+  `rdf:about`, each copy of each text that isn't blank, and each copy of each attribute's value
+  apart from `rdf:parseType`, `x:xmptk` and `x:xaptk`. It keeps each language tag that isn't empty
+  at least once, apart from its case.
+- **The step that chooses a tag's case** gives the same result for two tags of ASCII letters, digits,
+  hyphens and underscores that differ only by case. It leaves any other tag as it is.
 - **Ordering loses nothing.** At any depth, each value stays under its own property with its own
   language tag and qualifiers. Each array keeps its kind and its items, even if it has none. An
   ordered array keeps its order, and an alternative array begins with its default.
@@ -163,46 +224,55 @@ the one about a second pass rules out a panic.
   A run that it recognizes as in place only asks for a save on condition that the file still holds
   what was read.
 - **Comparing changes no file.**
-- **Prefixes in a report.** No two of the namespaces that are found in a pair get the same prefix.
-  Finding them, and writing each name so that it differs from the others, are only tested.
-- **Finding differences.** With nothing ignored, no difference is found between two accepted sidecars
-  if their canonical forms are the same bytes, and one is always found otherwise.
-- **Ignoring** drops just the top-level properties with the given namespace and name, or namespace
-  and `*`. If any other property differs, a difference is found under its name. `rdf:about` is left
-  out if it's named exactly, and otherwise a difference in it is always found.
+- **The step that finds differences,** given two accepted sidecars with nothing ignored, finds none
+  if their canonical forms are the same bytes, and finds at least one otherwise.
+- **The step that ignores** drops just the top-level properties that it's given, by their namespace
+  and name, or their namespace and `*`. It drops `rdf:about` only if it's given exactly that name.
+  If anything that's left differs, the step that finds differences finds one under that name.
+- **The step that chooses a report's prefixes** never gives the same prefix to two of the namespaces
+  that it's told are in use.
 
-The last two cover just the step that finds differences. That it's given the files and NAMEs that you
-asked for is only tested. So are the lines and the exit code that report what it found.
+### Checked each time it normalizes
 
-**Checked each time it normalizes:** the result is read back, and has to be exactly what was to be
-written, in that order. It's then sorted again, as a second pass would, and has to stay the same. If
-either failed, the program would stop with exit code 101 before it wrote anything. It's proved that
-a result which passes this check:
-- reads as saying what its input did, with every default first
-- gets through a second pass without a refusal or a panic, and comes out as the same bytes
-- has the same bytes as another result if the two inputs read as saying the same, and only then.
+The result is read back, and has to be exactly what was to be written, in that order. It's then
+sorted again, as a second pass would, and has to stay the same. If either check failed, the program
+would stop with exit code 101 before it wrote anything. The checks use the same reader as the input
+does, so they can't see a mistake of the reader's.
 
-The check uses the same reader as the input does, so it can't see a mistake of the reader's.
+Three things are proved of a result that passes these checks.
+- It reads as saying what its input did, with every default first.
+- It gets through a second pass without a refusal or a panic, and comes out as the same bytes.
+- It has the same bytes as another result if the two inputs read as saying the same, and only then.
 
-**Only tested:**
-- That the readers take every equivalent spelling for the same thing, and put each value, even an
-  empty one, in the right place and order. Generated sidecars are spelled in random ways, and
-  compared with a slow model. Random mixtures of types, qualifiers and language tags are compared
-  with a second one. Both cover an empty tag being the same as none.
-- That the XML reader loses and alters nothing. Every character that XML allows, and damaged copies
+### Only tested
+
+- **The XML reader** loses and alters nothing. Every character that XML allows, and damaged copies
   of the examples, are compared with expat, another XML parser. Stray attributes, text and elements
   are tried on every kind of element.
-- Which files are refused, and at what line and column. Also that a valid file is accepted, and
-  passes the check above.
-- Which prefix each namespace gets, and that the numbered ones have no gaps.
-- That the canonical bytes don't change between versions, apart from the new prefixes above. The
+- **Equivalent spellings** are read as the same thing, and an empty tag is read as none. Generated
+  sidecars are spelled in random ways, and compared with a slow model. Random mixtures of types,
+  qualifiers and language tags are compared with a second one.
+- **The RDF reader** adds nothing. It gives each value its own name, tag and place, and each array
+  its kind. It keeps blank texts, empty arrays and structures, and a type that's given by an
+  element's name. It follows `rdf:parseType`, and drops `x:xmptk` and `x:xaptk`.
+- **Every tag** goes through the step that chooses its case, and that case is the customary one.
+- **The right files are refused,** at the right line and column. A valid file is accepted, and
+  passes the checks above.
+- **Each namespace gets the right prefix,** and the numbered ones have no gaps.
+- **The canonical bytes don't change between versions,** apart from the new prefixes above. The
   files in golden/ pin the layout, each customary prefix and the sort order.
-- That a save leaves the old file or the new one, under simulated kills, power cuts and disk faults.
-- That a run in place is recognized, and keeps an edit that's saved meanwhile. Also that a file
-  that's saved while it's read is taken as the old one or the new one.
-- Which lines a comparison prints, and that each difference gets at least one. Randomly edited
-  sidecars are compared with a slow model.
-- Which files in two folders are compared, and what's reported when some can't be read or a
-  subfolder isn't searched. Random trees with links are compared with a slow model.
-- Size. The whole file is held in memory. One with 100,000 properties takes about a second, and so
-  does comparing two Bags of 100,000 items.
+- **A save leaves the old file or the new one,** under simulated kills, power cuts and disk faults.
+- **A run in place is recognized,** and keeps an edit that's saved meanwhile. A file that's saved
+  while it's read is taken as the old one or the new one.
+- **A comparison's proved steps are given the right things:** the files and NAMEs that you asked
+  for, and every namespace that the pair uses.
+- **A comparison prints the right lines and exit code.** Each difference gets at least one line, and
+  two different names are never written the same way. Randomly edited sidecars are compared with a
+  slow model.
+- **The right files in two folders are compared,** and whatever can't be read or wasn't searched is
+  reported. Random trees with links are compared with a slow model.
+- **Large files work,** though the whole file is held in memory. One with 100,000 properties takes
+  about a second, and so does comparing two Bags of 100,000 items.
+
+To run the proofs, use `stet prove --thorough`. To run the tests, use
+`stet test --thorough --scripts`.
