@@ -5,20 +5,19 @@ part of folders
 
 const max_links = 40  // The system takes a longer chain for a loop.
 
-// Fails for a link that the runtime wouldn't follow to its end, since that end may be a folder.
-fn check_confined_link(top: Path, relative: Str) {
-  link = path_inside(top, relative)
-  if is_confined(link) and leads_out(top, relative) {
+// `lifted` is `inside.any_links()`, which is the same path if the runtime keeps it in its folder.
+fn is_confined(inside: Path, lifted: Path) -> Bool { lifted.encoded() == inside.encoded() }
+
+// Fails for a confined link that the runtime wouldn't follow to its end, which may be a folder.
+fn check_stays_inside(top: Path, relative: Str) {
+  if leads_out(top, relative) {
     fail UnfollowedLink {
-      path: link,
+      path: path_inside(top, relative),
       reason: "it's a link out of the compared folder, which wasn't followed"
         + " because its path has .. next to a backslash",
     }
   }
 }
-
-// Asks the runtime, whose `any_links` returns a path unchanged if it won't let it leave its folder.
-fn is_confined(inside: Path) -> Bool { inside.any_links().encoded() == inside.encoded() }
 
 // Says whether following the links in `relative` would leave `top` at any step. Careful: finding
 // out by trying, even with `resolve_inside`, makes the runtime print advice for a programmer.

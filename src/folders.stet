@@ -39,10 +39,11 @@ fn Folder.add_contents(edit self, parent: Path, prefix: Str) {
 }
 
 fn Folder.add_entry(edit self, name: Str, relative: Str) {
-  path = path_inside(@top, relative).any_links()
+  inside = path_inside(@top, relative)
+  path = inside.any_links()
   kind = file_details.metadata(path, follow: false)?.kind
   if kind == :link {
-    check_confined_link(@top, relative)
+    if is_confined(inside, path) { check_stays_inside(@top, relative) }
     if leads_to_folder(path) {
       fail UnfollowedLink { path, reason: "it's a link to a folder, which wasn't followed" }
     }
